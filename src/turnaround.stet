@@ -1,5 +1,7 @@
-// Measures the rest before one call, and decides whether the call was forced.
+// Measures the rest before each call, and decides whether the call was forced.
 
+import time
+import ./history
 import ./shift { Minutes, Shift }
 
 pub type Verdict =
@@ -8,6 +10,8 @@ pub type Verdict =
   | forced(Int)
   // The person has no earlier shift to rest from.
   | first_call
+  // Another line has the same person and call time, and that one has the verdict.
+  | repeat
   // The lookup doesn't know the person.
   | unchecked
 
@@ -17,9 +21,11 @@ pub type Turnaround {
   // The shift that the person was resting from.
   pub readonly previous: Shift?,
   pub readonly required: Minutes?,
+  pub readonly is_repeat: Bool = false,
 }
+  claim if @is_repeat { @previous is none }
 
-// Returns none if there is no earlier shift.
+// Returns none for a first call or a repeat.
 pub fn Turnaround.rest(self) -> Int? {
   claim (result is none) == (@previous is none)
   claim if result is some(rest) and @previous is some(previous) {
@@ -50,7 +56,88 @@ pub fn Turnaround.verdict(self) -> Verdict {
     }
   }
 
+  if @is_repeat { return :repeat }
   required = @required else return :unchecked
   rest = @rest() else return :first_call
   if rest < required { :forced(required - rest) } else { :rested }
+}
+
+// True if `other` is a shift of the same person's that began before `shift`.
+spec fn is_earlier(other: Shift, shift: Shift) -> Bool {
+  other.person_key == shift.person_key and other.call.utc_minute < shift.call.utc_minute
+}
+
+// True if the rest is measured from the person's last return to base, or they have had none.
+spec fn follows_last_return(turnaround: Turnaround, shifts: [Shift]) -> Bool {
+  match turnaround.previous {
+    some(previous) => shifts.has(previous)
+      and is_earlier(previous, turnaround.shift)
+      and every other in shifts {
+        if is_earlier(other, turnaround.shift) { other.back_at() <= previous.back_at() }
+      }
+    none => every other in shifts { not is_earlier(other, turnaround.shift) }
+  }
+}
+
+// Returns a Turnaround for each shift, in order of call time.
+pub fn measure<E>(
+  shifts: [Shift],
+  required_turnaround: readonly fn(Str, time.Date) -> Minutes? fails E,
+) -> List<Turnaround> fails E {
+  claim if succeeds {
+    is_permutation(result.map(turnaround => turnaround.shift), shifts)
+  }
+
+  claim if succeeds {
+    every turnaround in result {
+      turnaround.is_repeat or follows_last_return(turnaround, shifts)
+    }
+  }
+
+  // Of the lines that have the same person and call time, just the first is judged.
+  claim if succeeds {
+    every i in 0..result.size {
+      result[i].is_repeat
+        == any j in 0..i { history.is_same_call(result[j].shift, result[i].shift) }
+    }
+  }
+
+  // Nobody is passed as rested if any earlier shift of theirs left them too little time.
+  claim if succeeds {
+    every turnaround in result {
+      if turnaround.verdict() is :rested
+          and turnaround.required is some(required)
+          and required > 0 {
+        every other in shifts {
+          if is_earlier(other, turnaround.shift) {
+            other.wrap.utc_minute + other.travel + required <= turnaround.shift.call.utc_minute
+          }
+        }
+      }
+    }
+  }
+
+  var in_order = copy shifts
+  in_order.sort_by_int(shift => shift.call.utc_minute)
+  previous_shifts = history.previous_shifts(in_order)
+  repeats = history.repeats(in_order)
+
+  var turnarounds = List<Turnaround>()
+  for at, shift in in_order {
+    invariant turnarounds.size == at
+    invariant every i in 0..at {
+      turnarounds[i].shift == in_order[i] and turnarounds[i].is_repeat == repeats[i]
+    }
+
+    invariant every turnaround in turnarounds {
+      turnaround.is_repeat or follows_last_return(turnaround, in_order)
+    }
+
+    is_repeat = repeats[at]
+    previous = if is_repeat { none } else { previous_shifts[at].map(found => in_order[found]) }
+    required = required_turnaround(shift.person, shift.sheet_date)
+    turnarounds.push(Turnaround { shift, previous, required, is_repeat })
+  }
+
+  turnarounds
 }

@@ -27,3 +27,40 @@ test "a first call has no rest to measure" {
   expect first.rest() is none
   expect first.verdict() == :first_call
 }
+
+fn verdicts(shifts: [Shift]) -> List<Verdict> {
+  measure(shifts, (_, _) => 600).map(turnaround => turnaround.verdict())
+}
+
+test "each person rests from their own last shift, whatever order the shifts come in" {
+  shifts = [
+    shift_of("ann", 1500, 2000),
+    shift_of("bo", 1510, 2000),
+    shift_of("bo", 410, 800),
+    shift_of("ann", 400, 1000),
+  ]
+
+  expect verdicts(shifts) == [:first_call, :first_call, :forced(100), :rested]
+}
+
+test "a short shift inside a long one doesn't start the rest early" {
+  shifts = [
+    shift_of("ann", 0, 900, travel: 100),
+    shift_of("ann", 60, 950),
+    shift_of("ann", 1550, 2000),
+  ]
+  expect verdicts(shifts) == [:first_call, :forced(600), :forced(50)]
+}
+
+test "a call that's listed twice is forced once, and its later wrap counts" {
+  shifts = [
+    shift_of("ann", 0, 600),
+    shift_of("ann", 1100, 1200),
+    shift_of("ann", 1100, 1500),
+    shift_of("ann", 2000, 2100),
+  ]
+
+  expect verdicts(shifts) == [:first_call, :forced(100), :repeat, :forced(100)]
+}
+
+expect verdicts([]) == []
