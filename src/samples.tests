@@ -6,6 +6,10 @@ import ./shift { Minutes, Shift, ShiftTime }
 
 pub fn date(text: Str) -> time.Date { time.Date.parse(text) else panic("that's a date") }
 
+pub fn los_angeles() -> zone.Zone {
+  zone.parse_posix("PST8PDT,M3.2.0,M11.1.0") else panic("that's a zone")
+}
+
 // The time that's `minute` minutes into March 2027, in UTC.
 fn march(minute: Int) -> ShiftTime {
   moment = date("2027-03-01").start_of_day() + 1m * minute

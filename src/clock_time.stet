@@ -1,0 +1,71 @@
+// Reads the times on a call sheet, and works out which instants they stand for.
+
+import time
+import zone
+import ./shift { ShiftTime }
+
+const minutes_per_day = 24 * 60
+
+// Minutes on the clock since a sheet's day began. From 24:00 on, they're in the next day.
+pub type SheetMinute = Int where 0 <= it < 2 * minutes_per_day
+
+// Reads a time such as 7:30, 19:30, 7:30 PM or 26:30. Spreadsheets add :00 for the seconds.
+pub fn parse(text: Str) -> SheetMinute? {
+  lower = text.lower_ascii()
+  if lower.strip_suffix("am") is some(clock) { return parse_twelve_hour(clock.trim_end()) }
+  if lower.strip_suffix("pm") is some(clock) {
+    return (try parse_twelve_hour(clock.trim_end())) + 12 * 60
+  }
+
+  parse_hours_and_minutes(lower)
+}
+
+// Returns the minutes since 12:00.
+fn parse_twelve_hour(text: Str) -> Int? {
+  minute = try parse_hours_and_minutes(text)
+  if 60 <= minute < 13 * 60 { minute % (12 * 60) } else { none }
+}
+
+fn parse_hours_and_minutes(text: Str) -> SheetMinute? {
+  (hour_text, rest) = text.cut(':')
+  (minute_text, seconds) = (try rest).cut(':')
+  if hour_text.size > 2 or minute_text.size != 2 or (seconds else "00") != "00" { return none }
+  hour = try hour_text.to_u64()
+  minute = try minute_text.to_u64()
+  if hour >= 48 or minute >= 60 { return none }
+  Int(hour) * 60 + Int(minute)
+}
+
+// A wrap that's written as earlier than its call is after midnight. Returns none if even that
+// doesn't put it after the call, or if the two are equal, which could mean no work or a whole day.
+pub fn wrap_after(call: SheetMinute, written: SheetMinute) -> SheetMinute? {
+  claim if result is some(wrap) { wrap > call }
+  claim if written > call { result == written }
+  claim if written < call < minutes_per_day { result == written + minutes_per_day }
+
+  if written > call { return written }
+  if written == call or written >= minutes_per_day { return none }
+  if written + minutes_per_day > call { written + minutes_per_day } else { none }
+}
+
+pub type Event = call | wrap
+
+// A time that the clocks skip or repeat has two readings. The doubt goes to the crew, so a call
+// gets the earlier one and a wrap the later. Returns none past the end of the year 9999.
+pub fn locate(event: Event, day: time.Date, minute: SheetMinute, clocks: zone.Zone) -> ShiftTime? {
+  local = zone.LocalTime {
+    date: try day.plus_days(minute / minutes_per_day),
+    time: time.TimeOfDay { hour: minute / 60 % 24, minute: minute % 60, second: 0, ms: 0 },
+  }
+
+  moment = match clocks.to_moment(local) {
+    :unique(only) => only
+    :ambiguous(earlier, later) | :skipped(earlier, later) => if event is :call {
+      earlier
+    } else {
+      later
+    }
+  }
+
+  ShiftTime { local, utc_minute: moment.seconds().floor_div(60) }
+}
