@@ -1,0 +1,93 @@
+// Parses one call sheet.
+
+import csv
+import time
+import zone
+import ./clock_time { SheetMinute }
+import ./names
+import ./shift { Shift }
+import ./travel { TravelTable }
+
+pub data Sheet { name: Text, date: time.Date, shifts: List<Shift> }
+
+// Why a sheet was refused, in words for the person who has to correct it.
+pub data BadSheet { reason: Text }
+
+// The production's facts, which a sheet's lines leave out.
+pub data Production { travel: read TravelTable, clocks: read zone.Zone }
+
+const columns: List<Text> = ["person", "call", "wrap", "location"]
+
+// Returns the date that a file's name begins with.
+pub fn date_in_name(name: Str) -> time.Date? {
+  if name.get(10) is some(next) and next.is_digit() { return none }
+  time.Date.parse(name.first_bytes(10))
+}
+
+// One bad line refuses the whole sheet, since there's no telling whose rest it would have changed.
+pub fn parse(name: Str, date: time.Date, text: Str, production: Production) -> Sheet
+    fails BadSheet {
+  shifts = parse_shifts(name, date, text, production) catch csv.ParseError(error) {
+    fail BadSheet { reason: "{error}" }
+  }
+
+  Sheet { name, date, shifts }
+}
+
+fn parse_shifts(name: Str, date: time.Date, text: Str, production: Production) -> List<Shift> {
+  var reader = csv.named_reader(text, ',')
+  reader.rename_columns(names.key)
+  if columns.first_where(column => not reader.names.has(column)) is some(column) {
+    fail BadSheet { reason: "there is no {column} column" }
+  }
+
+  var shifts = List<Shift>()
+  while reader.next() {
+    if reader.row.all(cell => cell.is_blank()) { continue }
+    shift = parse_shift(name, date, reader, production) catch BadSheet { reason } {
+      fail BadSheet { reason: "line {reader.line}: {reason}" }
+    }
+
+    shifts.push(shift)
+  }
+
+  shifts
+}
+
+fn parse_shift(name: Str, date: time.Date, row: csv.Reader, production: Production) -> Shift {
+  person = cell(row, "person")
+  call = time_cell(row, "call")
+  wrap = clock_time.wrap_after(call, time_cell(row, "wrap"))
+    else fail BadSheet { reason: "the wrap isn't after the call" }
+  location = cell(row, "location")
+  travel = production.travel.minutes_from(location)
+    else fail BadSheet { reason: "{location} isn't in the travel table" }
+
+  (some(called), some(wrapped)) = (
+    clock_time.locate(:call, date, call, production.clocks),
+    clock_time.locate(:wrap, date, wrap, production.clocks),
+  ) else fail BadSheet { reason: "the shift ends after the year 9999" }
+
+  Shift {
+    person,
+    person_key: names.key(person),
+    sheet: name,
+    sheet_date: date,
+    call: called,
+    wrap: wrapped,
+    location,
+    travel,
+  }
+}
+
+fn cell(row: csv.Reader, column: Str) -> Text {
+  text = names.tidy(row.get(column) else panic("the header has been checked"))
+  if text.is_empty() { fail BadSheet { reason: "the {column} is blank" } }
+  text
+}
+
+fn time_cell(row: csv.Reader, column: Str) -> SheetMinute {
+  text = cell(row, column)
+  clock_time.parse(text)
+    else fail BadSheet { reason: "the {column} is {text}, and not a time such as 19:30 or 7:30 PM" }
+}

@@ -1,0 +1,57 @@
+import ./samples { date, los_angeles }
+
+fn parsed(text: Str, day: Str = "2027-03-01") -> Sheet {
+  travel = TravelTable([("Stage", 0), ("Ranch", 45)])
+  parse("{day}.csv", date(day), text, Production { travel, clocks: los_angeles() })
+}
+
+test "a sheet is read as a spreadsheet saves it" {
+  text = "\u{feff}Role, Location ,PERSON,Call,Wrap\r\n"
+    + "Grip,ranch,\"Lee,  Ann\",6:00 PM,4:30 AM\r\n,,,,\r\n\r\n"
+    + ",Stage,Bo,07:00,19:00\r\n"
+  [ann, bo] = parsed(text).shifts else panic("there are two lines")
+  expect (ann.person, ann.person_key, ann.location, ann.travel)
+    == ("Lee, Ann", "lee, ann", "ranch", 45)
+  expect ann.call.local.date == date("2027-03-01") and ann.wrap.local.date == date("2027-03-02")
+  expect ann.wrap.utc_minute - ann.call.utc_minute == 630
+  expect (bo.person, bo.travel, bo.wrap.utc_minute - bo.call.utc_minute) == ("Bo", 0, 720)
+}
+
+expect parsed("person,call,wrap,location\n").shifts == []
+
+fn refusal(text: Str, day: Str = "2027-03-01") -> Text {
+  _ = parsed(text, day) catch BadSheet { reason } { return reason }
+  "accepted"
+}
+
+test refusal {
+  ""                        => "there is no person column"
+  "person,call,location\n"  => "there is no wrap column"
+  "person,call,Call,wrap\n" => "two columns have the same name, on line 1"
+}
+
+fn refusal_of_line(line: Str) -> Text {
+  refusal("person,call,wrap,location\nBo,7:00,19:00,Stage\n{line}\n")
+}
+
+test refusal_of_line {
+  " ,7:00,19:00,Stage"     => "line 3: the person is blank"
+  "Ann,7:00,,Stage"        => "line 3: the wrap is blank"
+  "Ann,O/C,19:00,Stage"    => "line 3: the call is O/C, and not a time such as 19:30 or 7:30 PM"
+  "Ann,7:00,7:00,Stage"    => "line 3: the wrap isn't after the call"
+  "Ann,7:00,19:00,Moon"    => "line 3: Moon isn't in the travel table"
+  "Ann,7:00,19:00"         => "a row has a different number of cells than the header, on line 3"
+  "\"Ann,7:00,19:00,Stage" => "a quote isn't closed, on line 3"
+}
+
+expect refusal("person,call,wrap,location\nAnn,18:00,6:00,Stage", "9999-12-31")
+  == "line 2: the shift ends after the year 9999"
+
+test date_in_name {
+  "2027-03-01.csv"             => date("2027-03-01")
+  "2027-03-01 second unit.csv" => date("2027-03-01")
+  "2027-03-011.csv"            => none
+  "2027-02-29.csv"             => none
+  "monday.csv"                 => none
+  "2027-03-0é.csv"             => none
+}
