@@ -10,6 +10,9 @@ import ./travel { TravelTable }
 
 pub data Sheet { name: Text, date: time.Date, shifts: List<Shift> }
 
+// `date` is none if the file's name doesn't give one.
+pub data UnreadableSheet { name: Text, date: time.Date?, reason: Text }
+
 // Why a sheet was refused, in words for the person who has to correct it.
 pub data BadSheet { reason: Text }
 
