@@ -2,6 +2,7 @@
 
 import time
 import ./history
+import ./sheet { UnreadableSheet }
 import ./shift { Minutes, Shift }
 
 pub type Verdict =
@@ -12,7 +13,7 @@ pub type Verdict =
   | first_call
   // Another line has the same person and call time, and that one has the verdict.
   | repeat
-  // The lookup doesn't know the person.
+  // The lookup doesn't know the person, or an unreadable sheet could make the call a forced one.
   | unchecked
 
 // A call, and the rest that came before it. All lengths are in minutes.
@@ -22,6 +23,9 @@ pub type Turnaround {
   pub readonly previous: Shift?,
   pub readonly required: Minutes?,
   pub readonly is_repeat: Bool = false,
+  // The name of a sheet that couldn't be read, and may hold a later wrap than `previous`. If so,
+  // the real rest is shorter than `rest()`, and any shortfall is greater.
+  pub readonly missing_sheet: Text? = none,
 }
   claim if @is_repeat { @previous is none }
 
@@ -44,7 +48,11 @@ pub fn Turnaround.verdict(self) -> Verdict {
   }
 
   claim (result is :rested)
-    == (@rest() is some(rest) and @required is some(required) and rest >= required)
+    == (@missing_sheet is none
+      and @rest() is some(rest)
+      and @required is some(required)
+      and rest >= required)
+  claim if @missing_sheet is not none { result is not :first_call }
 
   // No penalty is for nothing, or for more than the whole turnaround.
   claim if result is :forced(short) { @required is some(required) and 0 < short <= required }
@@ -58,8 +66,17 @@ pub fn Turnaround.verdict(self) -> Verdict {
 
   if @is_repeat { return :repeat }
   required = @required else return :unchecked
-  rest = @rest() else return :first_call
-  if rest < required { :forced(required - rest) } else { :rested }
+  if @rest() is some(rest) and rest < required { return :forced(required - rest) }
+  if @missing_sheet is not none { return :unchecked }
+  if @previous is none { :first_call } else { :rested }
+}
+
+// True if the sheet is from the days between these two shifts, including their own, or has no date.
+fn could_come_between(sheet: UnreadableSheet, previous: Shift?, shift: Shift) -> Bool {
+  date = sheet.date else return true
+  if date > shift.call.local.date { return false }
+  earlier = previous else return true
+  date >= earlier.sheet_date or date >= shift.sheet_date
 }
 
 // True if `other` is a shift of the same person's that began before `shift`.
@@ -82,6 +99,7 @@ spec fn follows_last_return(turnaround: Turnaround, shifts: [Shift]) -> Bool {
 // Returns a Turnaround for each shift, in order of call time.
 pub fn measure<E>(
   shifts: [Shift],
+  unreadable: [UnreadableSheet],
   required_turnaround: readonly fn(Str, time.Date) -> Minutes? fails E,
 ) -> List<Turnaround> fails E {
   claim if succeeds {
@@ -117,6 +135,18 @@ pub fn measure<E>(
     }
   }
 
+  // Nor is anyone passed if a sheet from between their two shifts couldn't be read.
+  claim if succeeds {
+    every turnaround in result {
+      if turnaround.verdict() is :rested and turnaround.previous is some(previous) {
+        every sheet in unreadable {
+          sheet.date is some(date)
+            and not (previous.sheet_date <= date <= turnaround.shift.call.local.date)
+        }
+      }
+    }
+  }
+
   var in_order = copy shifts
   in_order.sort_by_int(shift => shift.call.utc_minute)
   previous_shifts = history.previous_shifts(in_order)
@@ -133,10 +163,22 @@ pub fn measure<E>(
       turnaround.is_repeat or follows_last_return(turnaround, in_order)
     }
 
-    is_repeat = repeats[at]
-    previous = if is_repeat { none } else { previous_shifts[at].map(found => in_order[found]) }
+    invariant every turnaround in turnarounds {
+      turnaround.is_repeat or turnaround.missing_sheet is not none or every sheet in unreadable {
+        not could_come_between(sheet, turnaround.previous, turnaround.shift)
+      }
+    }
+
     required = required_turnaround(shift.person, shift.sheet_date)
-    turnarounds.push(Turnaround { shift, previous, required, is_repeat })
+    if repeats[at] {
+      turnarounds.push(Turnaround { shift, previous: none, required, is_repeat: true })
+      continue
+    }
+
+    previous = previous_shifts[at].map(found => in_order[found])
+    missing_sheet =
+      unreadable.first_where(sheet => could_come_between(sheet, previous, shift))?.name
+    turnarounds.push(Turnaround { shift, previous, required, missing_sheet })
   }
 
   turnarounds

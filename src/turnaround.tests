@@ -1,4 +1,4 @@
-import ./samples { shift_of }
+import ./samples { date, shift_of }
 
 // Ann wraps at minute 1000, and is back at base by 1045.
 fn called_at(call: Int, required: Minutes?) -> (Int?, Verdict) {
@@ -29,7 +29,7 @@ test "a first call has no rest to measure" {
 }
 
 fn verdicts(shifts: [Shift]) -> List<Verdict> {
-  measure(shifts, (_, _) => 600).map(turnaround => turnaround.verdict())
+  measure(shifts, [], (_, _) => 600).map(turnaround => turnaround.verdict())
 }
 
 test "each person rests from their own last shift, whatever order the shifts come in" {
@@ -64,3 +64,21 @@ test "a call that's listed twice is forced once, and its later wrap counts" {
 }
 
 expect verdicts([]) == []
+
+// Ann works on March 1, 3 and 4, and her call on March 4 is forced.
+fn with_unreadable(day: Str?) -> List<(Verdict, Bool)> {
+  shifts = [shift_of("ann", 400, 1000), shift_of("ann", 3300, 4200), shift_of("ann", 4700, 5000)]
+  unreadable = UnreadableSheet { name: "bad.csv", date: day.map(date), reason: "it's torn" }
+  measure(shifts, [unreadable], (_, _) => 600)
+    .map(turnaround => (turnaround.verdict(), turnaround.missing_sheet == "bad.csv"))
+}
+
+test with_unreadable {
+  "2027-02-20" => [(:unchecked, true), (:rested, false), (:forced(100), false)]
+  "2027-03-01" => [(:unchecked, true), (:unchecked, true), (:forced(100), false)]
+  "2027-03-02" => [(:first_call, false), (:unchecked, true), (:forced(100), false)]
+  "2027-03-03" => [(:first_call, false), (:unchecked, true), (:forced(100), true)]
+  "2027-03-04" => [(:first_call, false), (:rested, false), (:forced(100), true)]
+  "2027-03-05" => [(:first_call, false), (:rested, false), (:forced(100), false)]
+  none         => [(:unchecked, true), (:unchecked, true), (:forced(100), true)]
+}
