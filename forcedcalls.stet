@@ -1,14 +1,66 @@
-// Finds the forced calls in a film production's daily call sheets.
+// Finds the forced calls in a film production's daily call sheets. Start with `write_reports`.
 
 pub module
 
+import grants
+import io
+import time
+import zone
+import ./src/folder
+import ./src/ledger
+import ./src/report
+import ./src/sheet
 import ./src/shift
+import ./src/travel
 import ./src/turnaround
 
-pub type UtcMinute = shift.UtcMinute
-
+pub type ConflictingLocation = travel.ConflictingLocation
+pub type Day = ledger.Day
+pub type Ledger = ledger.Ledger
 pub type Minutes = shift.Minutes
 pub type Shift = shift.Shift
 pub type ShiftTime = shift.ShiftTime
+pub type TravelTable = travel.TravelTable
 pub type Turnaround = turnaround.Turnaround
+pub type UnreadableSheet = sheet.UnreadableSheet
+pub type UtcMinute = shift.UtcMinute
 pub type Verdict = turnaround.Verdict
+
+// Reads the call sheets in `sheets`, saves a report for each day in `reports`, and returns what
+// the reports say. A sheet that can't be read doesn't fail the call, so look at `unreadable`.
+//
+// - `clocks` is the time zone that the sheets are written in.
+// - `required_turnaround` gets a name as it's written on a sheet, and that sheet's date. It returns
+//   the minutes of rest that the person is due before that day's call, or none if it doesn't know
+//   them. If it fails, so does this call, and nothing has been written.
+pub fn write_reports<E>(
+  sheets: grants.Readable,
+  reports: grants.Writable,
+  travel_table: TravelTable,
+  clocks: zone.Zone,
+  required_turnaround: readonly fn(Str, time.Date) -> Minutes? fails E,
+) -> Ledger fails E | io.Error uses files {
+  // All changes go through the handle for the report folder.
+  claim never uses files except [files.read, grants.Writable.make_folders, grants.Writable.save]
+  claim before grants.Writable.make_folders(target, _, _) { identical(target, reports) }
+  claim before grants.Writable.save(target, _, _) { identical(target, reports) }
+
+  // Each day that's returned has had its report saved.
+  claim if succeeds {
+    every day in result.days {
+      any grants.Writable.save(_, name, saved) returned _ {
+        name == report.day_name(day.date) and saved == report.day_text(day, result.unreadable).bytes
+      }
+    }
+  }
+
+  contents = folder.read_all(sheets, sheet.Production { travel: travel_table, clocks })
+  found = ledger.build(contents, required_turnaround)
+
+  reports.make_folders(".")
+  for day in found.days {
+    reports.save(report.day_name(day.date), report.day_text(day, found.unreadable))
+  }
+
+  found
+}

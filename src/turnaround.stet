@@ -26,8 +26,7 @@ pub type Turnaround {
   // The name of a sheet that couldn't be read, and may hold a later wrap than `previous`. If so,
   // the real rest is shorter than `rest()`, and any shortfall is greater.
   pub readonly missing_sheet: Text? = none,
-}
-  claim if @is_repeat { @previous is none }
+} where not is_repeat or previous is none
 
 // Returns none for a first call or a repeat.
 pub fn Turnaround.rest(self) -> Int? {
@@ -90,7 +89,9 @@ spec fn follows_last_return(turnaround: Turnaround, shifts: [Shift]) -> Bool {
     some(previous) => shifts.has(previous)
       and is_earlier(previous, turnaround.shift)
       and every other in shifts {
-        if is_earlier(other, turnaround.shift) { other.back_at() <= previous.back_at() }
+        if is_earlier(other, turnaround.shift) {
+          other.wrap.utc_minute + other.travel <= previous.wrap.utc_minute + previous.travel
+        }
       }
     none => every other in shifts { not is_earlier(other, turnaround.shift) }
   }

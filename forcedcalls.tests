@@ -1,0 +1,127 @@
+import system { FakeDisk }
+import ./src/samples { los_angeles }
+
+with Fs, Disk, FileInfo, FileControl = FakeDisk.new()
+
+fn add_sheet(name: Str, lines: [Text]) {
+  Fs.write_file("sheets/{name}", "person,call,wrap,location\n{lines.join("\n")}\n")
+}
+
+fn travel_table() -> TravelTable { TravelTable([("Stage", 0), ("Ranch", 45)]) }
+
+fn union_rules(person: Str, _day: time.Date) -> Minutes? {
+  match person.lower_ascii() {
+    "ann" => 600
+    "bo" => 720
+    else => none
+  }
+}
+
+fn run() -> Ledger {
+  write_reports(
+    grants.readable("sheets"),
+    grants.writable("reports"),
+    travel_table(),
+    los_angeles(),
+    union_rules,
+  )
+}
+
+fn saved_lines(name: Str) -> List<Text> {
+  text = io.read_text("reports/{name}")
+  expect text.starts_with("\u{feff}")
+  text.lines().map(line => copy line)
+}
+
+// The lines of a day's report, without its header.
+fn rows(day: Str) -> List<Text> { saved_lines("turnaround-{day}.csv")[1..] }
+
+test "a day's report shows each person's rest, and how short a forced call was" {
+  add_sheet("2027-03-01.csv", ["Ann,7:00,21:00,Ranch", "Bo,7:00,19:00,Stage"])
+  add_sheet("2027-03-02.csv", ["Bo,7:30,19:00,Ranch", "ANN,7:00,19:00,Stage", "Cy,8:00,9:00,Stage"])
+
+  expect run().days.map(day => day.turnarounds.size) == [2, 3]
+  expect saved_lines("turnaround-2027-03-02.csv") == [
+    "person,status,minutes_short,rest_minutes,required_minutes,call,previous_wrap,"
+      + "previous_location,travel_minutes,sheet,note",
+    "ANN,FORCED,45,555,600,2027-03-02 07:00,2027-03-01 21:00,Ranch,45,2027-03-02.csv,",
+    "Bo,ok,,750,720,2027-03-02 07:30,2027-03-01 19:00,Stage,0,2027-03-02.csv,",
+    "Cy,UNCHECKED,,,,2027-03-02 08:00,,,,2027-03-02.csv,no required turnaround is known for this person",
+  ]
+  expect rows("2027-03-01")[0] == "Ann,first call,,,600,2027-03-01 07:00,,,,2027-03-01.csv,"
+}
+
+// Ann's rest and verdict at her last call, given her two lines.
+fn second_call(first_day: Str, first: Str, second_day: Str, second: Str) -> (Int?, Verdict) {
+  io.remove_tree("sheets")
+  add_sheet("{first_day} A.csv", ["Ann,{first}"])
+  add_sheet("{second_day} B.csv", ["Ann,{second},23:00,Stage"])
+  measured = run().days.last()?.turnarounds.last() else panic("she has two calls")
+  (measured.rest(), measured.verdict())
+}
+
+test "rest is measured across midnight, days off and clock changes" {
+  expect second_call("2027-03-01", "18:00,6:00,Ranch", "2027-03-02", "16:00") == (555, :forced(45))
+  expect second_call("2027-03-01", "9:00,0:30,Stage", "2027-03-02", "10:30") == (600, :rested)
+  expect second_call("2027-03-01", "9:00,23:30,Ranch", "2027-03-02", "0:05") == (0, :forced(600))
+  expect second_call("2027-03-01", "24:30,5:00,Stage", "2027-03-02", "14:00") == (540, :forced(60))
+  expect second_call("2027-03-05", "18:00,6:00,Stage", "2027-03-08", "7:00") == (2940, :rested)
+  expect second_call("2027-12-31", "9:00,22:00,Stage", "2028-01-01", "7:00") == (540, :forced(60))
+  expect second_call("2028-02-28", "9:00,22:00,Stage", "2028-03-01", "7:00") == (1980, :rested)
+  expect second_call("2027-03-13", "9:00,21:00,Stage", "2027-03-14", "7:00") == (540, :forced(60))
+  expect second_call("2027-11-06", "9:00,22:00,Stage", "2027-11-07", "7:00") == (600, :rested)
+  expect second_call("2027-03-01", "6:00,9:00,Stage", "2027-03-01", "17:00") == (480, :forced(120))
+}
+
+test "a sheet that fails to parse is named in its day's report, and beside the calls after it" {
+  add_sheet("2027-03-01.csv", ["Ann,7:00,19:00,Stage"])
+  add_sheet("2027-03-02.csv", ["Ann,7:00,late,Stage"])
+  add_sheet("2027-03-03.csv", ["Ann,7:00,19:00,Stage"])
+
+  expect run().unreadable.map(found => found.name) == ["2027-03-02.csv"]
+  expect rows("2027-03-01").size == 1
+  expect rows("2027-03-02") == [
+    `,UNREADABLE,,,,,,,,2027-03-02.csv,"line 2: the wrap is late, and not a time such as 19:30 or 7:30 PM"`,
+  ]
+  expect rows("2027-03-03") == [
+    "Ann,UNCHECKED,,2160,600,2027-03-03 07:00,2027-03-01 19:00,Stage,0,2027-03-03.csv,"
+      + "a later wrap may be on 2027-03-02.csv (unreadable)",
+  ]
+}
+
+test "a sheet with no date is named in every day's report" {
+  for name in ["2027-03-01.csv", "2027-03-02.csv", "tuesday.csv"] { add_sheet(name, []) }
+  _ = run()
+  expect rows(each("2027-03-01", "2027-03-02"))
+    == [",UNREADABLE,,,,,,,,tuesday.csv,its name doesn't begin with a date such as 2027-03-01"]
+}
+
+test "a copy of a sheet doesn't force anyone's call" {
+  for name in ["2027-03-01.csv", "2027-03-01 (1).csv"] { add_sheet(name, ["Ann,7:00,19:00,Stage"]) }
+  _ = run()
+  expect rows("2027-03-01") == [
+    "Ann,first call,,,600,2027-03-01 07:00,,,,2027-03-01 (1).csv,",
+    "Ann,REPEAT,,,600,2027-03-01 07:00,,,,2027-03-01.csv,an earlier line has the same person and call time",
+  ]
+}
+
+test "a name can't run as a formula" {
+  add_sheet("2027-03-01.csv", ["=1+1,7:00,19:00,Stage"])
+  _ = run()
+  expect rows("2027-03-01")[0].trim_prefix("\"").starts_with("'=1+1")
+}
+
+type RulesAreDown {}
+
+test "if the lookup fails, nothing is written" {
+  add_sheet("2027-03-01.csv", ["Ann,7:00,19:00,Stage"])
+  add_sheet("2027-03-02.csv", ["Ann,7:00,19:00,Stage"])
+  expect write_reports(
+    grants.readable("sheets"),
+    grants.writable("reports"),
+    travel_table(),
+    los_angeles(),
+    (_, date) => if date.day == 2 { fail RulesAreDown {} } else { 600 },
+  ) fails RulesAreDown {}
+  expect not Fs.is_folder("reports")
+}
