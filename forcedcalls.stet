@@ -26,8 +26,8 @@ pub type UnreadableSheet = sheet.UnreadableSheet
 pub type UtcMinute = shift.UtcMinute
 pub type Verdict = turnaround.Verdict
 
-// Reads the call sheets in `sheets`, saves a report for each day in `reports`, and returns what
-// the reports say. A sheet that can't be read doesn't fail the call, so look at `unreadable`.
+// Reads the call sheets in `sheets`, saves a report for each day and a summary in `reports`, and
+// returns what they say. A sheet that can't be read doesn't fail the call, so look at `unreadable`.
 //
 // - `clocks` is the time zone that the sheets are written in.
 // - `required_turnaround` gets a name as it's written on a sheet, and that sheet's date. It returns
@@ -62,5 +62,6 @@ pub fn write_reports<E>(
     reports.save(report.day_name(day.date), report.day_text(day, found.unreadable))
   }
 
+  reports.save(report.summary_name, report.summary_text(found, reports.readable.list_names(".")))
   found
 }

@@ -111,6 +111,46 @@ test "a name can't run as a formula" {
   expect rows("2027-03-01")[0].trim_prefix("\"").starts_with("'=1+1")
 }
 
+test "the summary counts each day's calls, and names the unreadable sheets" {
+  add_sheet("2027-03-01.csv", ["Ann,7:00,23:00,Stage", "Bo,7:00,23:00,Stage"])
+  add_sheet("2027-03-02.csv", ["Ann,7:00,19:00,Stage", "Bo,7:00,9:00,Stage", "Cy,7:00,9:00,Stage"])
+  add_sheet("2027-03-03.csv", ["Ann,7:00,19:00,Stage", "Ann,7:00,19:00,Ranch"])
+  add_sheet("2027-03-04.csv", ["Ann,7:00,19:00,Moon"])
+  _ = run()
+  expect saved_lines("summary.csv") == [
+    "file,status,calls,forced,unchecked,repeats,note",
+    "2027-03-04.csv,UNREADABLE,,,,,line 2: Moon isn't in the travel table",
+    "turnaround-2027-03-01.csv,written,2,0,0,0,",
+    "turnaround-2027-03-02.csv,written,3,2,1,0,",
+    "turnaround-2027-03-03.csv,written,2,0,0,1,",
+    "turnaround-2027-03-04.csv,INCOMPLETE,0,0,0,0,",
+  ]
+}
+
+test "an unreadable sheet is named even if there's no day to report on" {
+  add_sheet("tuesday.csv", [])
+  expect run().days == []
+  expect saved_lines("summary.csv")[1..]
+    == ["tuesday.csv,UNREADABLE,,,,,its name doesn't begin with a date such as 2027-03-01"]
+}
+
+test "a second run replaces the reports, and points out one whose sheet has gone" {
+  add_sheet("2027-03-01.csv", ["Ann,7:00,23:00,Stage"])
+  add_sheet("2027-03-02.csv", ["Ann,7:00,19:00,Stage"])
+  _ = run()
+  expect rows("2027-03-02")[0].starts_with("Ann,FORCED,120,")
+
+  io.rename("sheets/2027-03-01.csv", "sheets/2027-02-28.csv")
+  Fs.write_file("reports/notes.txt", "mine")
+  _ = run()
+  expect rows("2027-03-02")[0].starts_with("Ann,ok,,1920,")
+  expect saved_lines("summary.csv")[1..] == [
+    "turnaround-2027-02-28.csv,written,1,0,0,0,",
+    "turnaround-2027-03-02.csv,written,1,0,0,0,",
+    "turnaround-2027-03-01.csv,LEFT OVER,,,,,that day has no sheet now",
+  ]
+}
+
 type RulesAreDown {}
 
 test "if the lookup fails, nothing is written" {

@@ -2,7 +2,7 @@
 
 import csv
 import time
-import ./ledger { Day }
+import ./ledger { Day, Ledger }
 import ./sheet { UnreadableSheet }
 import ./shift { ShiftTime }
 import ./turnaround { Turnaround, Verdict }
@@ -12,6 +12,13 @@ const byte_order_mark = "\u{feff}"
 
 // It doesn't begin with the date, so that a report can never replace a sheet or be taken for one.
 pub fn day_name(date: time.Date) -> Text { "turnaround-{date}.csv" }
+
+pub const summary_name = "summary.csv"
+
+// Returns the date of the day's report that has this name.
+fn date_of(name: Str) -> time.Date? {
+  time.Date.parse(try (try name.strip_prefix("turnaround-")).strip_suffix(".csv"))
+}
 
 data CallRow {
   person: Text = "",
@@ -29,10 +36,14 @@ data CallRow {
 
 CallRow is csv.Csv
 
-// A sheet with no date could be any day's, so every day's report names it.
+// A sheet with no date could be any day's.
+fn could_be_for(sheet: UnreadableSheet, day: Day) -> Bool {
+  sheet.date is none or sheet.date == day.date
+}
+
 pub fn day_text(day: Day, unreadable: [UnreadableSheet]) -> Text {
   var rows = unreadable
-    .filter(found => found.date is none or found.date == day.date)
+    .filter(found => could_be_for(found, day))
     .map(found => CallRow { status: "UNREADABLE", sheet: found.name, note: found.reason })
   for measured in day.turnarounds { rows.push(call_row(measured)) }
   csv_text(rows)
@@ -80,6 +91,56 @@ fn note(measured: Turnaround) -> Text {
 
 fn time_text(at: ShiftTime) -> Text {
   "{at.local.date} {at.local.time.hour.zero_pad(2)}:{at.local.time.minute.zero_pad(2)}"
+}
+
+data SummaryRow {
+  file: Text,
+  status: Text,
+  calls: Int? = none,
+  forced: Int? = none,
+  unchecked: Int? = none,
+  repeats: Int? = none,
+  note: Text = "",
+}
+
+SummaryRow is csv.Csv
+
+// Lists the unreadable sheets, which may have no day's report to appear in, and then the days.
+// `saved_names` is what's in the report folder. An earlier run may have left a report there whose
+// sheet has since been moved or given another date, and nobody should pay from it by mistake.
+pub fn summary_text(found: Ledger, saved_names: [Text]) -> Text {
+  var rows = found.unreadable.map(sheet => SummaryRow {
+    file: sheet.name,
+    status: "UNREADABLE",
+    note: sheet.reason,
+  })
+
+  for day in found.days { rows.push(summary_row(day, found.unreadable)) }
+
+  dates = Set.of(found.days.map(day => day.date))
+  for name in saved_names {
+    if date_of(name) is some(date) and not dates.has(date) {
+      rows.push(SummaryRow { file: name, status: "LEFT OVER", note: "that day has no sheet now" })
+    }
+  }
+
+  csv_text(rows)
+}
+
+fn summary_row(day: Day, unreadable: [UnreadableSheet]) -> SummaryRow {
+  verdicts = day.turnarounds.map(measured => measured.verdict())
+  SummaryRow {
+    file: day_name(day.date),
+    status: if unreadable.any(sheet => could_be_for(sheet, day)) {
+      "INCOMPLETE"
+    } else {
+      "written"
+    },
+    calls: verdicts.size,
+    forced: verdicts.count(verdict => verdict is :forced(_)),
+    unchecked: verdicts.count(verdict => verdict is :unchecked),
+    repeats: verdicts.count(verdict => verdict is :repeat),
+  }
 }
 
 fn csv_text<Row: csv.Csv>(rows: [Row]) -> Text {
