@@ -1,4 +1,8 @@
+import csv
+import file_details
+import sim
 import system { FakeDisk }
+import tasks
 import ./src/samples { los_angeles }
 
 with Fs, Disk, FileInfo, FileControl = FakeDisk.new()
@@ -164,4 +168,96 @@ test "if the lookup fails, nothing is written" {
     (_, date) => if date.day == 2 { fail RulesAreDown {} } else { 600 },
   ) fails RulesAreDown {}
   expect not Fs.is_folder("reports")
+}
+
+// Few people, days and times, so that shifts often tie and overlap.
+type Person = ann | bo
+type DayOfMarch = Int where 1 <= it <= 4
+type QuarterHour = Int where 0 <= it < 96
+type ShiftLength = Int where 1 <= it < 1440
+
+data Line {
+  person: Person,
+  day: DayOfMarch,
+  start: QuarterHour,
+  length: ShiftLength,
+  is_at_ranch: Bool,
+}
+
+fn Line.call(self) -> Int { @day * 1440 + @start * 15 }
+
+fn Line.back(self) -> Int {
+  @call() + @length + if @is_at_ranch { 45 } else { 0 }
+}
+
+fn on_the_clock(minute: Int) -> Text { "{minute / 60 % 24}:{(minute % 60).zero_pad(2)}" }
+
+// The status, shortfall and rest that SPEC.md asks for, worked out the slow way.
+fn model_cells(lines: [Line], at: Size) -> Text {
+  line = lines[at]
+  if lines[..at].any(other => other.person == line.person and other.call() == line.call()) {
+    return "REPEAT,,"
+  }
+
+  earlier = lines.filter(other => other.person == line.person and other.call() < line.call())
+  back = earlier.map(other => other.back()).max() else return "first call,,"
+  required = if line.person is :ann { 600 } else { 720 }
+  if line.call() < back { return "FORCED,{required},0" }
+  rest = line.call() - back
+  if rest < required { "FORCED,{required - rest},{rest}" } else { "ok,,{rest}" }
+}
+
+test "the saved reports agree with a plain model" (lines: List<Line>) {
+  for day in 1..=4 {
+    add_sheet("2027-03-0{day}.csv", lines.filter(line => line.day == day).map(line => {
+      location = if line.is_at_ranch { "Ranch" } else { "Stage" }
+      "{line.person.name},{on_the_clock(line.call())},{on_the_clock(line.call() + line.length)},{location}"
+    }))
+  }
+
+  _ = run()
+  for day in 1..=4 {
+    var expected = List<Text>()
+    for at, line in lines {
+      if line.day == day { expected.push("{line.person.name},{model_cells(lines, at)}") }
+    }
+
+    saved = csv.rows(io.read_text("reports/turnaround-2027-03-0{day}.csv"), ',')
+    expect saved[1..].map(row => row[..4].join(",")).sorted() == expected.sorted()
+  }
+}
+
+fn add_forced_call() {
+  add_sheet("2027-03-01.csv", ["Ann,7:00,23:00,Stage"])
+  add_sheet("2027-03-02.csv", ["Ann,7:00,19:00,Stage"])
+}
+
+const forced_row =
+  "Ann,FORCED,120,480,600,2027-03-02 07:00,2027-03-01 23:00,Stage,0,2027-03-02.csv,"
+
+test "whatever the disk does, a run fails, reports the forced call or names what it couldn't read" {
+  add_forced_call()
+  found = simulate(() => some(run()) catch _ { none }) else return
+  if found.unreadable.is_empty() { expect rows("2027-03-02") == [forced_row] }
+  for bad in found.unreadable {
+    expect saved_lines("summary.csv").any(line => line.starts_with("{bad.name},UNREADABLE,"))
+    expect not rows("2027-03-02")
+      .any(row => row.starts_with("Ann,ok") or row.starts_with("Ann,first"))
+  }
+}
+
+test "runs at the same time leave whole reports" {
+  add_forced_call()
+  _ = simulate(only: [], () => tasks.map_index(3, _ => run().days.size))
+  expect rows("2027-03-02") == [forced_row]
+  expect saved_lines("summary.csv").size == 3
+}
+
+test "a link in the report folder can't lead a report out of it" {
+  add_forced_call()
+  Fs.write_file("payroll.csv", "untouched")
+  io.make_folders("reports")
+  file_details.make_symlink("../payroll.csv", "reports/turnaround-2027-03-02.csv")
+  expect run() fails io.Error { reason: :denied, .. }
+  expect io.read_text("payroll.csv") == "untouched"
 }
