@@ -1,0 +1,2 @@
+person,call,wrap,location
+Ann Lee,8:00,TBD,Stage 4
