@@ -11,3 +11,15 @@
 3. Overnight shoots, wraps after midnight, days off and clock changes don't make my rest look longer or shorter than it was.
 4. A sheet that can't be read is named in the report, and no call that depends on it is passed as fine.
 5. Nothing is written outside the report folder.
+
+## Other rules
+- If a person's shifts overlap, their rest begins when they're back from all of them.
+- A wrap that's equal to its call makes the sheet unreadable, since it could mean no work or 24 hours. A blank wrap does too.
+- A time that the clocks skip or repeat is read in the crew's favor: the earlier instant for a call, and the later for a wrap.
+- All the sheets are in one time zone, wherever their locations are.
+- An unreadable sheet puts a call in doubt if it's dated from the person's previous sheet to the day of the call, or on any day up to a first call. One with no date puts every call in doubt, and is named in every day's report.
+- A sheet with a header and no lines is a day with no calls. A day with no sheet is a day off, and gets no report.
+- A travel table that gives one location two different times is refused.
+- The report folder is made if it's missing. Each run replaces its reports, and removes nothing.
+- Each report is saved whole, but a run that fails partway can leave some days' reports from the run before.
+- A cell that a spreadsheet would run as a formula gets a ' before it.
