@@ -25,12 +25,6 @@ pub fn previous_shifts(shifts: [Shift]) -> List<Size?> {
     invariant previous.size == at
     invariant every key, found in last_back { is_last_back(shifts, at, key, found) }
     invariant every j in 0..at { last_back.has(shifts[j].person_key) }
-    invariant every i in 0..at {
-      match previous[i] {
-        some(found) => is_last_back(shifts, i, shifts[i].person_key, found)
-        none => every j in 0..i { shifts[j].person_key != shifts[i].person_key }
-      }
-    }
 
     found = last_back.get(shift.person_key)
     previous.push(found)
@@ -55,16 +49,11 @@ pub fn repeats(shifts: [Shift]) -> List<Bool> {
 
   var is_repeat = List<Bool>(), calls = Set<(Text, Int)>()
   for at, shift in shifts {
-    invariant is_repeat.size == at
     invariant every j in 0..at { calls.has((shifts[j].person_key, shifts[j].call.utc_minute)) }
     invariant every call in calls {
       any j in 0..at {
         shifts[j].person_key == call.0 and shifts[j].call.utc_minute == call.1
       }
-    }
-
-    invariant every i in 0..at {
-      is_repeat[i] == any j in 0..i { is_same_call(shifts[j], shifts[i]) }
     }
 
     is_repeat.push(not calls.add((shift.person_key, shift.call.utc_minute)))

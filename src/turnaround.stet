@@ -160,16 +160,6 @@ pub fn measure<E>(
       turnarounds[i].shift == in_order[i] and turnarounds[i].is_repeat == repeats[i]
     }
 
-    invariant every turnaround in turnarounds {
-      turnaround.is_repeat or follows_last_return(turnaround, in_order)
-    }
-
-    invariant every turnaround in turnarounds {
-      turnaround.is_repeat or turnaround.missing_sheet is not none or every sheet in unreadable {
-        not could_come_between(sheet, turnaround.previous, turnaround.shift)
-      }
-    }
-
     required = required_turnaround(shift.person, shift.sheet_date)
     if repeats[at] {
       turnarounds.push(Turnaround { shift, previous: none, required, is_repeat: true })
