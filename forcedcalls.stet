@@ -54,6 +54,15 @@ pub fn write_reports<E>(
     }
   }
 
+  // Every sheet that couldn't be read is handed back, and to the summary, which is always saved.
+  claim if succeeds {
+    (any folder.read_all(_, _) returned listed { result.unreadable == listed.unreadable })
+      and any report.summary_text(summarized, _) returned summary {
+        summarized.unreadable == result.unreadable
+          and any grants.Writable.save(_, _, saved) returned _ { saved == summary.bytes }
+      }
+  }
+
   contents = folder.read_all(sheets, sheet.Production { travel: travel_table, clocks })
   found = ledger.build(contents, required_turnaround)
 
