@@ -4,6 +4,7 @@
 - **Is a call before the person is back forced if their required turnaround is 0?** SPEC.md calls it wholly forced, but also flags a call only when its rest is below what's required. It isn't flagged: the rest is 0, and so is the shortfall.
 - **Is the second half of a split day a forced call?** SPEC.md measures to "the next call" and has no exception, so it is, if the gap is short.
 - **Which day is a call at 00:30 on a night shoot's sheet?** It's taken as the early morning of the sheet's own date. A call after the following midnight has to be written as 24:30.
+- **How far from base could a location on an unreadable sheet be?** No farther than the farthest in the travel table, or one bad sheet would put every later call in doubt. So if correcting a sheet adds a farther location to the table, a call that was ok can turn out forced.
 
 ## What must always hold
 1. My rest runs from my last wrap, plus the travel back, to my next call. It's never negative, and if I'm called before I'm back, I'm short by my whole turnaround.
@@ -17,7 +18,7 @@
 - A wrap that's equal to its call makes the sheet unreadable, since it could mean no work or 24 hours. A blank wrap does too.
 - A time that the clocks skip or repeat is read in the crew's favor: the earlier instant for a call, and the later for a wrap.
 - All the sheets are in one time zone, wherever their locations are.
-- An unreadable sheet puts a call in doubt if it's dated from the person's previous sheet to the day of the call, or on any day up to a first call. One with no date puts every call in doubt, and is named in every day's report.
+- An unreadable sheet puts a call in doubt if it's dated from the person's previous sheet to the day of the call, or on any day up to a first call. So does any other that could hold an earlier call with a later return, counting a wrap as late as 47:59 and the longest travel in the table. One with no date puts every call in doubt, and is named in every day's report.
 - A sheet with a header and no lines is a day with no calls. A day with no sheet is a day off, and gets no report.
 - A travel table that gives one location two different times is refused.
 - The report folder is made if it's missing. Each run replaces its reports, and removes nothing.

@@ -63,8 +63,9 @@ pub fn write_reports<E>(
       }
   }
 
-  contents = folder.read_all(sheets, sheet.Production { travel: travel_table, clocks })
-  found = ledger.build(contents, required_turnaround)
+  production = sheet.Production { travel: travel_table, clocks }
+  contents = folder.read_all(sheets, production)
+  found = ledger.build(contents, production, required_turnaround)
 
   reports.make_folders(".")
   for day in found.days {

@@ -11,7 +11,7 @@ fn add_sheet(name: Str, lines: [Text]) {
   Fs.write_file("sheets/{name}", "person,call,wrap,location\n{lines.join("\n")}\n")
 }
 
-fn travel_table() -> TravelTable { TravelTable([("Stage", 0), ("Ranch", 45)]) }
+fn travel_table() -> TravelTable { TravelTable([("Stage", 0), ("Ranch", 45), ("Desert", 150)]) }
 
 fn union_rules(person: Str, _day: time.Date) -> Minutes? {
   match person.lower_ascii() {
@@ -21,12 +21,12 @@ fn union_rules(person: Str, _day: time.Date) -> Minutes? {
   }
 }
 
-fn run() -> Ledger {
+fn run(clocks: zone.Zone = los_angeles()) -> Ledger {
   write_reports(
     grants.readable("sheets"),
     grants.writable("reports"),
     travel_table(),
-    los_angeles(),
+    clocks,
     union_rules,
   )
 }
@@ -91,6 +91,33 @@ test "a sheet that fails to parse is named in its day's report, and beside the c
     "Ann,UNCHECKED,,2160,600,2027-03-03 07:00,2027-03-01 19:00,Stage,0,2027-03-03.csv,"
       + "a later wrap may be on 2027-03-02.csv (unreadable)",
   ]
+}
+
+test "a call is in doubt if a shift on an unreadable sheet could outlast the next day's" {
+  add_sheet("2027-03-01.csv", ["Ann,20:00,19:00,Desert", "Cy,7:00,TBD,Stage"])
+  add_sheet("2027-03-02.csv", ["Ann,8:00,9:00,Stage"])
+  add_sheet("2027-03-03.csv", ["Ann,5:00,19:00,Stage"])
+  _ = run()
+  expect rows("2027-03-03") == [
+    "Ann,UNCHECKED,,1200,600,2027-03-03 05:00,2027-03-02 09:00,Stage,0,2027-03-03.csv,"
+      + "a later wrap may be on 2027-03-01.csv (unreadable)",
+  ]
+
+  add_sheet("2027-03-01.csv", ["Ann,20:00,19:00,Desert", "Cy,7:00,19:00,Stage"])
+  _ = run()
+  expect rows("2027-03-03")[0].starts_with("Ann,FORCED,150,450,")
+}
+
+test "a call is in doubt if clocks that skip midnight could put the next day's call before it" {
+  havana = zone.parse_posix("CST5CDT,M3.2.0/0,M11.1.0/1") else panic("that's a zone")
+  add_sheet("2027-03-13.csv", ["Ann,23:30,23:45,Stage"])
+  add_sheet("2027-03-14.csv", ["Ann,0:15,TBD,Stage"])
+  _ = run(havana)
+  expect rows("2027-03-13")[0].starts_with("Ann,UNCHECKED,")
+
+  add_sheet("2027-03-14.csv", ["Ann,0:15,9:00,Stage"])
+  _ = run(havana)
+  expect rows("2027-03-13")[0].starts_with("Ann,FORCED,600,")
 }
 
 test "a sheet with no date is named in every day's report" {

@@ -69,3 +69,30 @@ pub fn locate(event: Event, day: time.Date, minute: SheetMinute, clocks: zone.Zo
 
   ShiftTime { local, utc_minute: moment.seconds().floor_div(60) }
 }
+
+// Returns the UTC minutes of the earliest call and the latest wrap that a day's sheet can have. It
+// tries every time, since a clock change can put them out of order.
+pub fn extremes(day: time.Date, clocks: zone.Zone) -> (Int, Int) {
+  claim every minute: SheetMinute {
+    (if locate(:call, day, minute, clocks) is some(call) { result.0 <= call.utc_minute })
+      and if locate(:wrap, day, minute, clocks) is some(wrap) { wrap.utc_minute <= result.1 }
+  }
+
+  var first_call = Int.max_value(), last_wrap = Int.min_value()
+  for minute in 0..2 * minutes_per_day {
+    invariant every done in 0..minute {
+      (if locate(:call, day, done, clocks) is some(call) { first_call <= call.utc_minute })
+        and if locate(:wrap, day, done, clocks) is some(wrap) { wrap.utc_minute <= last_wrap }
+    }
+
+    if locate(:call, day, minute, clocks) is some(call) {
+      first_call = min(first_call, call.utc_minute)
+    }
+
+    if locate(:wrap, day, minute, clocks) is some(wrap) {
+      last_wrap = max(last_wrap, wrap.utc_minute)
+    }
+  }
+
+  (first_call, last_wrap)
+}

@@ -2,7 +2,7 @@
 
 import time
 import ./folder { Contents }
-import ./sheet { UnreadableSheet }
+import ./sheet { Production, UnreadableSheet }
 import ./shift { Minutes }
 import ./turnaround { Turnaround }
 
@@ -14,12 +14,13 @@ pub data Ledger { days: List<Day>, unreadable: List<UnreadableSheet> }
 
 pub fn build<E>(
   contents: Contents,
+  production: Production,
   required_turnaround: readonly fn(Str, time.Date) -> Minutes? fails E,
 ) -> Ledger fails E {
   claim if succeeds { result.unreadable == contents.unreadable }
 
   shifts = contents.sheets.flat_map(found => found.shifts)
-  turnarounds = turnaround.measure(shifts, contents.unreadable, required_turnaround)
+  turnarounds = turnaround.measure(shifts, contents.unreadable, production, required_turnaround)
   dates =
     contents.sheets.map(found => found.date) + contents.unreadable.filter_map(found => found.date)
 

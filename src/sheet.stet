@@ -27,9 +27,24 @@ pub fn date_in_name(name: Str) -> time.Date? {
   time.Date.parse(name.first_bytes(10))
 }
 
+// True if the shift's times and travel are ones that a sheet for this date can have.
+pub spec fn could_be_on(shift: Shift, date: time.Date, production: Production) -> Bool {
+  (any minute: SheetMinute {
+    clock_time.locate(:call, date, minute, production.clocks) == shift.call
+  })
+    and (any minute: SheetMinute {
+      clock_time.locate(:wrap, date, minute, production.clocks) == shift.wrap
+    })
+    and shift.travel <= production.travel.longest()
+}
+
 // One bad line refuses the whole sheet, since there's no telling whose rest it would have changed.
 pub fn parse(name: Str, date: time.Date, text: Str, production: Production) -> Sheet
     fails BadSheet {
+  claim if succeeds {
+    every shift in result.shifts { could_be_on(shift, date, production) }
+  }
+
   shifts = parse_shifts(name, date, text, production) catch csv.ParseError(error) {
     fail BadSheet { reason: "{error}" }
   }

@@ -25,14 +25,20 @@ pub fn TravelTable.new(locations: [(Text, Minutes)]) -> TravelTable fails Confli
 
 // Returns none if the location isn't in the table.
 pub fn TravelTable.minutes_from(self, location: Str) -> Minutes? {
+  claim if result is some(minutes) { minutes <= @longest() }
+
   @minutes_by_key.get(names.key(location))
 }
+
+// The minutes back from the farthest location.
+internal fn TravelTable.longest(self) -> Minutes { @minutes_by_key.values().max() else 0 }
 
 test "a location is found however it's typed" {
   travel = TravelTable([("Stage 4", 0), ("Vasquez Rocks", 45), ("stage 4", 0)])
   expect travel.minutes_from("VASQUEZ  ROCKS") == 45
   expect travel.minutes_from("Stage 4") == 0
   expect travel.minutes_from("Stage 5") is none
+  expect travel.longest() == 45
 }
 
 expect TravelTable([("Pier", 20), ("pier", 25)]) fails ConflictingLocation { location: "pier" }

@@ -1,8 +1,9 @@
 // Measures the rest before each call, and decides whether the call was forced.
 
 import time
+import ./doubt
 import ./history
-import ./sheet { UnreadableSheet }
+import ./sheet { Production, UnreadableSheet }
 import ./shift { Minutes, Shift }
 
 pub type Verdict =
@@ -70,14 +71,6 @@ pub fn Turnaround.verdict(self) -> Verdict {
   if @previous is none { :first_call } else { :rested }
 }
 
-// True if the sheet is from the days between these two shifts, including their own, or has no date.
-fn could_come_between(sheet: UnreadableSheet, previous: Shift?, shift: Shift) -> Bool {
-  date = sheet.date else return true
-  if date > shift.call.local.date { return false }
-  earlier = previous else return true
-  date >= earlier.sheet_date or date >= shift.sheet_date
-}
-
 // True if `other` is a shift of the same person's that began before `shift`.
 spec fn is_earlier(other: Shift, shift: Shift) -> Bool {
   other.person_key == shift.person_key and other.call.utc_minute < shift.call.utc_minute
@@ -97,10 +90,25 @@ spec fn follows_last_return(turnaround: Turnaround, shifts: [Shift]) -> Bool {
   }
 }
 
+// True if no shift that the sheet could turn out to hold would change this call's rest.
+spec fn is_unaffected_by(
+  turnaround: Turnaround,
+  unreadable: UnreadableSheet,
+  production: Production,
+) -> Bool {
+  unreadable.date is some(date) and every other: Shift {
+    if sheet.could_be_on(other, date, production) and is_earlier(other, turnaround.shift) {
+      turnaround.previous is some(previous)
+        and other.wrap.utc_minute + other.travel <= previous.wrap.utc_minute + previous.travel
+    }
+  }
+}
+
 // Returns a Turnaround for each shift, in order of call time.
 pub fn measure<E>(
   shifts: [Shift],
   unreadable: [UnreadableSheet],
+  production: Production,
   required_turnaround: readonly fn(Str, time.Date) -> Minutes? fails E,
 ) -> List<Turnaround> fails E {
   claim if succeeds {
@@ -140,14 +148,24 @@ pub fn measure<E>(
   claim if succeeds {
     every turnaround in result {
       if turnaround.verdict() is :rested and turnaround.previous is some(previous) {
-        every sheet in unreadable {
-          sheet.date is some(date)
+        every missing in unreadable {
+          missing.date is some(date)
             and not (previous.sheet_date <= date <= turnaround.shift.call.local.date)
         }
       }
     }
   }
 
+  // A call that's passed as fine would still be, however an unreadable sheet were corrected.
+  claim if succeeds {
+    every turnaround in result {
+      if turnaround.verdict() is :rested | :first_call {
+        every missing in unreadable { is_unaffected_by(turnaround, missing, production) }
+      }
+    }
+  }
+
+  gaps = unreadable.map(missing => doubt.gap_left_by(missing, production))
   var in_order = copy shifts
   in_order.sort_by_int(shift => shift.call.utc_minute)
   previous_shifts = history.previous_shifts(in_order)
@@ -167,8 +185,7 @@ pub fn measure<E>(
     }
 
     previous = previous_shifts[at].map(found => in_order[found])
-    missing_sheet =
-      unreadable.first_where(sheet => could_come_between(sheet, previous, shift))?.name
+    missing_sheet = gaps.first_where(gap => gap.puts_in_doubt(previous, shift))?.name
     turnarounds.push(Turnaround { shift, previous, required, missing_sheet })
   }
 

@@ -1,4 +1,6 @@
+import zone
 import ./samples { date, shift_of }
+import ./travel { TravelTable }
 
 // Ann wraps at minute 1000, and is back at base by 1045.
 fn called_at(call: Int, required: Minutes?) -> (Int?, Verdict) {
@@ -28,8 +30,14 @@ test "a first call has no rest to measure" {
   expect first.verdict() == :first_call
 }
 
+// Everyone is due 600 minutes, and the farthest location is 45 minutes away.
+fn measured(shifts: [Shift], unreadable: [UnreadableSheet] = []) -> List<Turnaround> {
+  travel = TravelTable([("Stage", 0), ("Ranch", 45)])
+  measure(shifts, unreadable, Production { travel, clocks: zone.Zone.new_utc() }, (_, _) => 600)
+}
+
 fn verdicts(shifts: [Shift]) -> List<Verdict> {
-  measure(shifts, [], (_, _) => 600).map(turnaround => turnaround.verdict())
+  measured(shifts).map(turnaround => turnaround.verdict())
 }
 
 test "each person rests from their own last shift, whatever order the shifts come in" {
@@ -69,16 +77,30 @@ expect verdicts([]) == []
 fn with_unreadable(day: Str?) -> List<(Verdict, Bool)> {
   shifts = [shift_of("ann", 400, 1000), shift_of("ann", 3300, 4200), shift_of("ann", 4700, 5000)]
   unreadable = UnreadableSheet { name: "bad.csv", date: day.map(date), reason: "it's torn" }
-  measure(shifts, [unreadable], (_, _) => 600)
+  measured(shifts, [unreadable])
     .map(turnaround => (turnaround.verdict(), turnaround.missing_sheet == "bad.csv"))
 }
 
 test with_unreadable {
   "2027-02-20" => [(:unchecked, true), (:rested, false), (:forced(100), false)]
+  "2027-02-27" => [(:unchecked, true), (:rested, false), (:forced(100), false)]
+  "2027-02-28" => [(:unchecked, true), (:unchecked, true), (:forced(100), false)]
   "2027-03-01" => [(:unchecked, true), (:unchecked, true), (:forced(100), false)]
-  "2027-03-02" => [(:first_call, false), (:unchecked, true), (:forced(100), false)]
+  "2027-03-02" => [(:first_call, false), (:unchecked, true), (:forced(100), true)]
   "2027-03-03" => [(:first_call, false), (:unchecked, true), (:forced(100), true)]
   "2027-03-04" => [(:first_call, false), (:rested, false), (:forced(100), true)]
   "2027-03-05" => [(:first_call, false), (:rested, false), (:forced(100), false)]
   none         => [(:unchecked, true), (:unchecked, true), (:forced(100), true)]
+}
+
+// The sheet for March 1 is unreadable. It could have a wrap at 47:59, and 45 minutes of travel.
+fn after_return_at(back: Int) -> Verdict? {
+  unreadable = UnreadableSheet { name: "bad.csv", date: date("2027-03-01"), reason: "it's torn" }
+  shifts = [shift_of("ann", 2000, back), shift_of("ann", 5000, 5500)]
+  measured(shifts, [unreadable]).last()?.verdict()
+}
+
+test after_return_at {
+  2879 + 44 => :unchecked
+  2879 + 45 => :rested
 }
