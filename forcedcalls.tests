@@ -182,6 +182,27 @@ test "a second run replaces the reports, and points out one whose sheet has gone
   ]
 }
 
+test "the lookup is asked about the name as the sheet spells it, and the sheet's date" {
+  add_sheet("2027-03-01.csv", ["Ann  McRae,24:30,5:00,Stage", "JOSÉ,18:00,6:00,Stage"])
+  add_sheet("2027-03-02.csv", ["ANN MCRAE,14:00,19:00,Stage"])
+  rules: List<((Text, Int), Minutes)> = [
+    (("JOSÉ", 1), 540),
+    (("Ann McRae", 1), 600),
+    (("ANN MCRAE", 2), 660),
+  ]
+  found = write_reports(
+    grants.readable("sheets"),
+    grants.writable("reports"),
+    travel_table(),
+    los_angeles(),
+    (person, date) => Map.of_pairs(rules).get((person, date.day)) else fail NotOnASheet {},
+  )
+
+  expect found.days.map(day => day.turnarounds.map(call => call.required)) == [[540, 600], [660]]
+  expect rows("2027-03-02")[0].starts_with("ANN MCRAE,FORCED,120,540,660,")
+}
+
+type NotOnASheet {}
 type RulesAreDown {}
 
 test "if the lookup fails, nothing is written" {

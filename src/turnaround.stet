@@ -115,6 +115,14 @@ pub fn measure<E>(
     is_permutation(result.map(turnaround => turnaround.shift), shifts)
   }
 
+  // The lookup is asked about the name and the date on the sheet, and its answer is the one used.
+  claim if succeeds {
+    every turnaround in result {
+      turnaround.required
+        == required_turnaround(turnaround.shift.person, turnaround.shift.sheet_date)
+    }
+  }
+
   claim if succeeds {
     every turnaround in result {
       turnaround.is_repeat or follows_last_return(turnaround, shifts)
