@@ -77,6 +77,19 @@ test "rest is measured across midnight, days off and clock changes" {
   expect second_call("2027-03-01", "6:00,9:00,Stage", "2027-03-01", "17:00") == (480, :forced(120))
 }
 
+test "a call after midnight is in its sheet's report, whether or not the next day has a sheet" {
+  add_sheet("2027-03-01.csv", ["Ann,24:30,5:00,Stage"])
+  add_sheet("2027-03-02.csv", ["Ann,47:00,47:30,Stage", "Bo,0:15,9:00,Stage"])
+
+  expect run().days.map(day => day.turnarounds.map(call => call.shift.person))
+    == [["Ann"], ["Bo", "Ann"]]
+  expect rows("2027-03-01") == ["Ann,first call,,,600,2027-03-02 00:30,,,,2027-03-01.csv,"]
+  expect rows("2027-03-02") == [
+    "Bo,first call,,,720,2027-03-02 00:15,,,,2027-03-02.csv,",
+    "Ann,ok,,2520,600,2027-03-03 23:00,2027-03-02 05:00,Stage,0,2027-03-02.csv,",
+  ]
+}
+
 test "a sheet that fails to parse is named in its day's report, and beside the calls after it" {
   add_sheet("2027-03-01.csv", ["Ann,7:00,19:00,Stage"])
   add_sheet("2027-03-02.csv", ["Ann,7:00,late,Stage"])

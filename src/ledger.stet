@@ -2,7 +2,7 @@
 
 import time
 import ./folder { Contents }
-import ./sheet { Production, UnreadableSheet }
+import ./sheet { Production, Sheet, UnreadableSheet }
 import ./shift { Minutes }
 import ./turnaround { Turnaround }
 
@@ -12,12 +12,36 @@ pub data Day { date: time.Date, turnarounds: List<Turnaround> = [] }
 // `days` is in order, and has each date for which there's a sheet, even an unreadable one.
 pub data Ledger { days: List<Day>, unreadable: List<UnreadableSheet> }
 
+// True if there's one day for each date that has a sheet, and no other, in order.
+pub spec fn has_each_date_once(days: [Day], contents: Contents) -> Bool {
+  (every j in 0..days.size {
+    every i in 0..j { days[i].date < days[j].date }
+  })
+    and every date: time.Date {
+      (any day in days { day.date == date })
+        == ((any found in contents.sheets { found.date == date })
+          or any found in contents.unreadable { found.date == date })
+    }
+}
+
+// True if the day has each shift of its date's sheets exactly once, and no other.
+pub spec fn has_its_shifts(day: Day, sheets: [Sheet]) -> Bool {
+  is_permutation(
+    day.turnarounds.map(measured => measured.shift),
+    sheets.filter(found => found.date == day.date).flat_map(found => found.shifts),
+  )
+}
+
 pub fn build<E>(
   contents: Contents,
   production: Production,
   required_turnaround: readonly fn(Str, time.Date) -> Minutes? fails E,
 ) -> Ledger fails E {
   claim if succeeds { result.unreadable == contents.unreadable }
+  claim if succeeds { has_each_date_once(result.days, contents) }
+  claim if succeeds {
+    every day in result.days { has_its_shifts(day, contents.sheets) }
+  }
 
   shifts = contents.sheets.flat_map(found => found.shifts)
   turnarounds = turnaround.measure(shifts, contents.unreadable, production, required_turnaround)
@@ -25,10 +49,60 @@ pub fn build<E>(
     contents.sheets.map(found => found.date) + contents.unreadable.filter_map(found => found.date)
 
   var days = Map.of(dates, date => (date, Day { date }))
-  for measured in take turnarounds {
+  spec all = turnarounds
+  for at, measured in take turnarounds {
+    invariant every date: time.Date { days.has(date) == dates.has(date) }
+    invariant every date, day in days {
+      day.date == date
+        and day.turnarounds == all[..at].filter(done => done.shift.sheet_date == date)
+    }
+
     edit day = days.get(measured.shift.sheet_date) else panic("a shift has its sheet's date")
     day.turnarounds.push(measured)
   }
 
+  prove every _, day in days { has_its_shifts(day, contents.sheets) } by {
+    day_has_its_shifts(day, all, contents.sheets)
+  }
+
   Ledger { days: days.values().sorted_by(day => day.date), unreadable: contents.unreadable }
+}
+
+proof fn day_has_its_shifts(day: Day, all: [Turnaround], sheets: [Sheet]) {
+  require is_permutation(
+    all.map(measured => measured.shift),
+    sheets.flat_map(found => found.shifts),
+  )
+  require day.turnarounds == all.filter(measured => measured.shift.sheet_date == day.date)
+  claim has_its_shifts(day, sheets)
+
+  shifts_by_date(sheets, day.date)
+  turnarounds_by_date(all, day.date)
+  permutation_filter(
+    all.map(measured => measured.shift),
+    sheets.flat_map(found => found.shifts),
+    shift => shift.sheet_date == day.date,
+  )
+}
+
+// Picking a date's shifts from all the sheets is the same as picking that date's sheets.
+proof fn shifts_by_date(sheets: [Sheet], date: time.Date) {
+  claim sheets.flat_map(found => found.shifts).filter(shift => shift.sheet_date == date)
+    == sheets.filter(found => found.date == date).flat_map(found => found.shifts)
+
+  if sheets.last() is some(last) {
+    shifts_by_date(sheets[..sheets.size - 1], date)
+    if last.date == date {
+      filter_all(last.shifts, shift => shift.sheet_date == date)
+    } else {
+      filter_none(last.shifts, shift => shift.sheet_date == date)
+    }
+  }
+}
+
+proof fn turnarounds_by_date(all: [Turnaround], date: time.Date) {
+  claim all.map(measured => measured.shift).filter(shift => shift.sheet_date == date)
+    == all.filter(measured => measured.shift.sheet_date == date).map(measured => measured.shift)
+
+  if all.size > 0 { turnarounds_by_date(all[..all.size - 1], date) }
 }

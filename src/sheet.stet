@@ -8,7 +8,13 @@ import ./names
 import ./shift { Shift }
 import ./travel { TravelTable }
 
-pub data Sheet { name: Text, date: time.Date, shifts: List<Shift> }
+pub type Sheet {
+  pub readonly name: Text,
+  pub readonly date: time.Date,
+  pub readonly shifts: List<Shift>,
+}
+  // A shift belongs to its sheet's day, even if its call is after midnight.
+  claim every shift in @shifts { shift.sheet == @name and shift.sheet_date == @date }
 
 // `date` is none if the file's name doesn't give one.
 pub data UnreadableSheet { name: Text, date: time.Date?, reason: Text }
