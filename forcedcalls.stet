@@ -45,6 +45,29 @@ pub fn write_reports<E>(
   claim before grants.Writable.make_folders(target, _, _) { identical(target, reports) }
   claim before grants.Writable.save(target, _, _) { identical(target, reports) }
 
+  // Nothing is written until every call has been measured.
+  claim before grants.Writable.make_folders(_, _, _) { ledger.build returned _ }
+  claim before grants.Writable.save(_, _, _) { ledger.build returned _ }
+
+  // What's returned is the ledger of the caller's sheets, by the caller's table, clocks and lookup.
+  claim if succeeds {
+    any folder.read_all(source, production) returned contents {
+      identical(source, sheets)
+        and identical(production.travel, travel_table)
+        and identical(production.clocks, clocks)
+        and ledger.is_ledger_of(result, contents, production)
+    }
+  }
+
+  claim if succeeds {
+    every day in result.days {
+      every call in day.turnarounds {
+        required_turnaround(call.shift.person, call.shift.sheet_date) returns due
+          and call.required == due
+      }
+    }
+  }
+
   // Each day that's returned has had its report saved.
   claim if succeeds {
     every day in result.days {
@@ -54,13 +77,18 @@ pub fn write_reports<E>(
     }
   }
 
-  // Every sheet that couldn't be read is handed back, and to the summary, which is always saved.
+  // So has the summary of what's returned.
   claim if succeeds {
-    (any folder.read_all(_, _) returned listed { result.unreadable == listed.unreadable })
-      and any report.summary_text(summarized, _) returned summary {
-        summarized.unreadable == result.unreadable
-          and any grants.Writable.save(_, _, saved) returned _ { saved == summary.bytes }
+    any report.summary_text(summarized, _) returned summary {
+      summarized == result and any grants.Writable.save(_, name, saved) returned _ {
+        name == report.summary_name and saved == summary.bytes
       }
+    }
+  }
+
+  // No report is saved over another from the same run.
+  claim before grants.Writable.save(_, name, _) {
+    every grants.Writable.save(_, earlier, _) returned _ { earlier != name }
   }
 
   production = sheet.Production { travel: travel_table, clocks }
@@ -68,7 +96,17 @@ pub fn write_reports<E>(
   found = ledger.build(contents, production, required_turnaround)
 
   reports.make_folders(".")
-  for day in found.days {
+  for at, day in found.days {
+    invariant every grants.Writable.save(_, name, _) returned _ {
+      any i in 0..at { name == report.day_name(found.days[i].date) }
+    }
+
+    prove every i in 0..at {
+      report.day_name(found.days[i].date) != report.day_name(day.date)
+    } by {
+      report.names_differ(found.days[i].date, day.date)
+    }
+
     reports.save(report.day_name(day.date), report.day_text(day, found.unreadable))
   }
 

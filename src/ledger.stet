@@ -13,7 +13,7 @@ pub data Day { date: time.Date, turnarounds: List<Turnaround> = [] }
 pub data Ledger { days: List<Day>, unreadable: List<UnreadableSheet> }
 
 // True if there's one day for each date that has a sheet, and no other, in order.
-pub spec fn has_each_date_once(days: [Day], contents: Contents) -> Bool {
+spec fn has_each_date_once(days: [Day], contents: Contents) -> Bool {
   (every j in 0..days.size {
     every i in 0..j { days[i].date < days[j].date }
   })
@@ -25,11 +25,23 @@ pub spec fn has_each_date_once(days: [Day], contents: Contents) -> Bool {
 }
 
 // True if the day has each shift of its date's sheets exactly once, and no other.
-pub spec fn has_its_shifts(day: Day, sheets: [Sheet]) -> Bool {
+spec fn has_its_shifts(day: Day, sheets: [Sheet]) -> Bool {
   is_permutation(
     day.turnarounds.map(measured => measured.shift),
     sheets.filter(found => found.date == day.date).flat_map(found => found.shifts),
   )
+}
+
+// True if the ledger has all that was in the folder, and each call is measured against all of it.
+pub spec fn is_ledger_of(ledger: Ledger, contents: Contents, production: Production) -> Bool {
+  shifts = contents.sheets.flat_map(found => found.shifts)
+  ledger.unreadable == contents.unreadable
+    and has_each_date_once(ledger.days, contents)
+    and every day in ledger.days {
+      has_its_shifts(day, contents.sheets) and every measured in day.turnarounds {
+        turnaround.is_well_measured(measured, shifts, contents.unreadable, production)
+      }
+    }
 }
 
 pub fn build<E>(
@@ -37,10 +49,24 @@ pub fn build<E>(
   production: Production,
   required_turnaround: readonly fn(Str, time.Date) -> Minutes? fails E,
 ) -> Ledger fails E {
-  claim if succeeds { result.unreadable == contents.unreadable }
-  claim if succeeds { has_each_date_once(result.days, contents) }
+  claim if succeeds { is_ledger_of(result, contents, production) }
+
   claim if succeeds {
-    every day in result.days { has_its_shifts(day, contents.sheets) }
+    every day in result.days {
+      every call in day.turnarounds {
+        required_turnaround(call.shift.person, call.shift.sheet_date) returns due
+          and call.required == due
+      }
+    }
+  }
+
+  // All the calls are measured together, and keep their order and their verdicts.
+  claim if succeeds {
+    any turnaround.measure(_, _, _, _) returned all {
+      every day in result.days {
+        day.turnarounds == all.filter(measured => measured.shift.sheet_date == day.date)
+      }
+    }
   }
 
   shifts = contents.sheets.flat_map(found => found.shifts)
@@ -65,7 +91,16 @@ pub fn build<E>(
     day_has_its_shifts(day, all, contents.sheets)
   }
 
-  Ledger { days: days.values().sorted_by(day => day.date), unreadable: contents.unreadable }
+  in_order = days.values().sorted_by(day => day.date)
+  prove every day in in_order {
+    day.turnarounds == all.filter(call => call.shift.sheet_date == day.date)
+  }
+
+  prove every day in in_order {
+    every call in day.turnarounds { all.has(call) }
+  }
+
+  Ledger { days: in_order, unreadable: contents.unreadable }
 }
 
 proof fn day_has_its_shifts(day: Day, all: [Turnaround], sheets: [Sheet]) {

@@ -15,6 +15,16 @@ pub fn day_name(date: time.Date) -> Text { "turnaround-{date}.csv" }
 
 pub const summary_name = "summary.csv"
 
+pub proof fn names_differ(a: time.Date, b: time.Date) {
+  claim day_name(a) != summary_name
+  claim if a != b { day_name(a) != day_name(b) }
+
+  time.date_text_round_trip(a, [])
+  time.date_text_round_trip(b, [])
+  prove day_name(a)[11..21] == time.date_text(a)
+  prove day_name(b)[11..21] == time.date_text(b)
+}
+
 // Returns the date of the day's report that has this name.
 fn date_of(name: Str) -> time.Date? {
   time.Date.parse(try (try name.strip_prefix("turnaround-")).strip_suffix(".csv"))

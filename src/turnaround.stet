@@ -104,6 +104,20 @@ spec fn is_unaffected_by(
   }
 }
 
+// True if the call is measured from the right shift, and is only passed as fine if it still would
+// be however the unreadable sheets were corrected.
+pub spec fn is_well_measured(
+  turnaround: Turnaround,
+  shifts: [Shift],
+  unreadable: [UnreadableSheet],
+  production: Production,
+) -> Bool {
+  (turnaround.is_repeat or follows_last_return(turnaround, shifts))
+    and if turnaround.verdict() is :rested | :first_call {
+      every missing in unreadable { is_unaffected_by(turnaround, missing, production) }
+    }
+}
+
 // Returns a Turnaround for each shift, in order of call time.
 pub fn measure<E>(
   shifts: [Shift],
@@ -118,14 +132,20 @@ pub fn measure<E>(
   // The lookup is asked about the name and the date on the sheet, and its answer is the one used.
   claim if succeeds {
     every turnaround in result {
-      turnaround.required
-        == required_turnaround(turnaround.shift.person, turnaround.shift.sheet_date)
+      required_turnaround(turnaround.shift.person, turnaround.shift.sheet_date) returns due
+        and turnaround.required == due
     }
   }
 
   claim if succeeds {
-    every turnaround in result {
-      turnaround.is_repeat or follows_last_return(turnaround, shifts)
+    every turnaround in result { is_well_measured(turnaround, shifts, unreadable, production) }
+  }
+
+  claim if succeeds {
+    every j in 0..result.size {
+      every i in 0..j {
+        result[i].shift.call.utc_minute <= result[j].shift.call.utc_minute
+      }
     }
   }
 
@@ -160,15 +180,6 @@ pub fn measure<E>(
           missing.date is some(date)
             and not (previous.sheet_date <= date <= turnaround.shift.call.local.date)
         }
-      }
-    }
-  }
-
-  // A call that's passed as fine would still be, however an unreadable sheet were corrected.
-  claim if succeeds {
-    every turnaround in result {
-      if turnaround.verdict() is :rested | :first_call {
-        every missing in unreadable { is_unaffected_by(turnaround, missing, production) }
       }
     }
   }
