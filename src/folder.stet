@@ -11,6 +11,21 @@ pub spec fn accounts_for(contents: Contents, name: Str) -> Bool {
     or any found in contents.unreadable { found.name == name }
 }
 
+spec fn times_taken(contents: Contents, name: Str) -> Int {
+  contents.sheets.count(found => found.name == name)
+    + contents.unreadable.count(found => found.name == name)
+}
+
+// True if the sheet has the date in its file's name, and the lines that were read from that file.
+spec fn was_read_from(found: Sheet, folder: grants.Readable, production: Production) -> Bool {
+  sheet.date_in_name(found.name) == found.date
+    and any grants.Readable.read_text(source, name, _) returned text {
+      identical(source, folder)
+        and name == found.name
+        and sheet.has_lines_of(found.shifts, text, found.date, production)
+    }
+}
+
 // Fails only if the folder can't be listed, or the task is canceled.
 pub fn read_all(folder: grants.Readable, production: Production) -> Contents fails io.Error {
   claim if succeeds {
@@ -19,10 +34,30 @@ pub fn read_all(folder: grants.Readable, production: Production) -> Contents fai
     }
   }
 
+  // No file is taken twice, or as both a sheet and an unreadable one.
+  claim if succeeds {
+    any grants.Readable.list_names(source, path) returned names {
+      identical(source, folder) and path == "." and every name: Text {
+        times_taken(result, name) == if name.starts_with(".") { 0 } else { names.count_of(name) }
+      }
+    }
+  }
+
+  claim if succeeds {
+    (every found in result.sheets { was_read_from(found, folder, production) })
+      and every found in result.unreadable { found.date == sheet.date_in_name(found.name) }
+  }
+
   var contents = Contents {}
   names = folder.list_names(".")
   for at, name in names {
     invariant every done in names[..at] { done.starts_with(".") or accounts_for(contents, done) }
+    invariant every other: Text {
+      times_taken(contents, other)
+        == if other.starts_with(".") { 0 } else { names[..at].count_of(other) }
+    }
+
+    invariant every found in contents.sheets { was_read_from(found, folder, production) }
 
     // Hidden files, such as .DS_Store and a spreadsheet's lock, aren't sheets.
     if name.starts_with(".") { continue }
@@ -38,7 +73,9 @@ pub fn read_all(folder: grants.Readable, production: Production) -> Contents fai
 }
 
 fn read_sheet(folder: grants.Readable, name: Str, production: Production) -> Sheet {
-  claim if succeeds { result.name == name }
+  claim if succeeds {
+    result.name == name and was_read_from(result, folder, production)
+  }
 
   date = sheet.date_in_name(name)
     else fail BadSheet { reason: "its name doesn't begin with a date such as 2027-03-01" }

@@ -1,5 +1,7 @@
 // Parses one call sheet.
 
+part sheet_spec
+
 import csv
 import time
 import zone
@@ -47,6 +49,8 @@ pub spec fn could_be_on(shift: Shift, date: time.Date, production: Production) -
 // One bad line refuses the whole sheet, since there's no telling whose rest it would have changed.
 pub fn parse(name: Str, date: time.Date, text: Str, production: Production) -> Sheet
     fails BadSheet {
+  claim if succeeds { result.name == name and result.date == date }
+  claim if succeeds { has_lines_of(result.shifts, text, date, production) }
   claim if succeeds {
     every shift in result.shifts { could_be_on(shift, date, production) }
   }
@@ -59,14 +63,34 @@ pub fn parse(name: Str, date: time.Date, text: Str, production: Production) -> S
 }
 
 fn parse_shifts(name: Str, date: time.Date, text: Str, production: Production) -> List<Shift> {
+  claim if succeeds { has_lines_of(result, text, date, production) }
+
   var reader = csv.named_reader(text, ',')
   reader.rename_columns(names.key)
   if columns.first_where(column => not reader.names.has(column)) is some(column) {
     fail BadSheet { reason: "there is no {column} column" }
   }
 
+  spec table = csv.table_of(csv.without_bom(text, true), ',')
+  spec headings = table[0].map(heading => key_of(heading))
+  prove reader.names == headings
+  spec var done = 1
   var shifts = List<Shift>()
   while reader.next() {
+    invariant reader.names == headings and reader.separator_byte() == ',' and not reader.is_exact()
+    invariant 1 <= done <= table.size and csv.table_of(reader.remaining(), ',') == table[done..]
+    invariant are_read_from(
+      shifts,
+      table[1..done].filter(line => is_filled(line)),
+      headings,
+      date,
+      production,
+    )
+
+    prove reader.row == table[done]
+    spec done += 1
+    prove table[1..done] == table[1..done - 1] + [table[done - 1]]
+    prove is_filled(reader.row) == not reader.row.all(cell => cell.is_blank())
     if reader.row.all(cell => cell.is_blank()) { continue }
     shift = parse_shift(name, date, reader, production) catch BadSheet { reason } {
       fail BadSheet { reason: "line {reader.line}: {reason}" }
@@ -79,6 +103,8 @@ fn parse_shifts(name: Str, date: time.Date, text: Str, production: Production) -
 }
 
 fn parse_shift(name: Str, date: time.Date, row: csv.Reader, production: Production) -> Shift {
+  claim if succeeds { is_read_from(result, row.row, row.names, date, production) }
+
   person = cell(row, "person")
   call = time_cell(row, "call")
   wrap = clock_time.wrap_after(call, time_cell(row, "wrap"))
@@ -105,12 +131,16 @@ fn parse_shift(name: Str, date: time.Date, row: csv.Reader, production: Producti
 }
 
 fn cell(row: csv.Reader, column: Str) -> Text {
+  claim if succeeds { text_in(row.row, row.names, column) == result }
+
   text = names.tidy(row.get(column) else panic("the header has been checked"))
   if text.is_empty() { fail BadSheet { reason: "the {column} is blank" } }
   text
 }
 
 fn time_cell(row: csv.Reader, column: Str) -> SheetMinute {
+  claim if succeeds { time_in(row.row, row.names, column) == result }
+
   text = cell(row, column)
   clock_time.parse(text)
     else fail BadSheet { reason: "the {column} is {text}, and not a time such as 19:30 or 7:30 PM" }

@@ -17,6 +17,11 @@ test "a sheet is read as a spreadsheet saves it" {
   expect (bo.person, bo.travel, bo.wrap.utc_minute - bo.call.utc_minute) == ("Bo", 0, 720)
 }
 
+test "every line is a shift, even one that's the same as the last or has no line ending" {
+  text = "person,call,wrap,location\nBo,7:00,9:00,Stage\nBo,7:00,9:00,Stage\n , , , \nAnn,7:00,9:00,Stage"
+  expect parsed(text).shifts.map(shift => shift.person) == ["Bo", "Bo", "Ann"]
+}
+
 expect parsed("person,call,wrap,location\n").shifts == []
 
 fn refusal(text: Str, day: Str = "2027-03-01") -> Text {
@@ -36,6 +41,8 @@ fn refusal_of_line(line: Str) -> Text {
 
 test refusal_of_line {
   " ,7:00,19:00,Stage"     => "line 3: the person is blank"
+  ",,,Stage"               => "line 3: the person is blank"
+  "Ann,,,"                 => "line 3: the call is blank"
   "Ann,7:00,,Stage"        => "line 3: the wrap is blank"
   "Ann,O/C,19:00,Stage"    => "line 3: the call is O/C, and not a time such as 19:30 or 7:30 PM"
   "Ann,7:00,7:00,Stage"    => "line 3: the wrap isn't after the call"

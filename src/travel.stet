@@ -13,6 +13,10 @@ pub ConflictingLocation is Shown {
 
 // Takes each location with its minutes back to base. List the base too, with 0.
 pub fn TravelTable.new(locations: [(Text, Minutes)]) -> TravelTable fails ConflictingLocation {
+  claim if succeeds {
+    every (location, minutes) in locations { result.minutes_from(location) == minutes }
+  }
+
   var minutes_by_key = Map<Text, Minutes>()
   for (location, minutes) in locations {
     if minutes_by_key.get_or_insert(names.key(location), minutes) != minutes {

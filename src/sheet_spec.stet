@@ -1,0 +1,81 @@
+// Says what a sheet's text means, for the claims about parsing it.
+
+part of sheet
+
+// True if there's a shift for each line below the header that isn't blank, and it says the same.
+pub spec fn has_lines_of(
+  shifts: [Shift],
+  text: Str,
+  date: time.Date,
+  production: Production,
+) -> Bool {
+  opaque
+  table = csv.table_of(csv.without_bom(text, true), ',')
+  table.size > 0
+    and are_read_from(
+      shifts,
+      table[1..].filter(line => is_filled(line)),
+      table[0].map(heading => key_of(heading)),
+      date,
+      production,
+    )
+}
+
+spec fn are_read_from(
+  shifts: [Shift],
+  lines: [List<List<u8>>],
+  headings: [List<u8>],
+  date: time.Date,
+  production: Production,
+) -> Bool {
+  shifts.size == lines.size
+    and every i, shift in shifts { is_read_from(shift, lines[i], headings, date, production) }
+}
+
+spec fn is_filled(line: [List<u8>]) -> Bool {
+  any cell in line {
+    any code in utf8_chars(cell) { not is_blank_char(code) }
+  }
+}
+
+spec fn key_of(heading: [u8]) -> List<u8> {
+  if heading.size <= Size.max_items() and is_utf8(heading) and names.key(heading) returns _ {
+    names.key(heading)
+  } else {
+    []
+  }
+}
+
+// `headings` are the keys of the names in the header.
+spec fn is_read_from(
+  shift: Shift,
+  line: [List<u8>],
+  headings: [List<u8>],
+  date: time.Date,
+  production: Production,
+) -> Bool {
+  opaque
+  text_in(line, headings, "person") == shift.person
+    and names.key(shift.person) returns _
+    and shift.person_key == names.key(shift.person)
+    and text_in(line, headings, "location") == shift.location
+    and production.travel.minutes_from(shift.location) == shift.travel
+    and time_in(line, headings, "call") is some(call)
+    and time_in(line, headings, "wrap") is some(written)
+    and clock_time.wrap_after(call, written) is some(wrap)
+    and clock_time.locate(:call, date, call, production.clocks) == shift.call
+    and clock_time.locate(:wrap, date, wrap, production.clocks) == shift.wrap
+}
+
+spec fn text_in(line: [List<u8>], headings: [List<u8>], column: Str) -> Text? {
+  cell = try line.get(try headings.find_where(heading => heading == column))
+  if cell.size <= Size.max_items() and is_utf8(cell) and names.tidy(cell) returns _ {
+    names.tidy(cell)
+  } else {
+    none
+  }
+}
+
+spec fn time_in(line: [List<u8>], headings: [List<u8>], column: Str) -> SheetMinute? {
+  clock_time.parse(try text_in(line, headings, column))
+}
