@@ -72,17 +72,15 @@ pub fn write_reports<E>(
   claim if succeeds {
     every day in result.days {
       any grants.Writable.save(_, name, saved) returned _ {
-        name == report.day_name(day.date) and saved == report.day_text(day, result.unreadable).bytes
+        name == report.day_name(day.date) and report.is_day_report(saved, day, result.unreadable)
       }
     }
   }
 
   // So has the summary of what's returned.
   claim if succeeds {
-    any report.summary_text(summarized, _) returned summary {
-      summarized == result and any grants.Writable.save(_, name, saved) returned _ {
-        name == report.summary_name and saved == summary.bytes
-      }
+    any grants.Writable.save(_, name, saved) returned _ {
+      name == report.summary_name and report.is_summary(saved, result)
     }
   }
 

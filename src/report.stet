@@ -1,6 +1,9 @@
 // Lays out the reports, as CSV for a spreadsheet.
 
+part report_spec
+
 import csv
+import system
 import time
 import ./ledger { Day, Ledger }
 import ./sheet { UnreadableSheet }
@@ -30,21 +33,10 @@ fn date_of(name: Str) -> time.Date? {
   time.Date.parse(try (try name.strip_prefix("turnaround-")).strip_suffix(".csv"))
 }
 
-data CallRow {
-  person: Text = "",
-  status: Text,
-  minutes_short: Int? = none,
-  rest_minutes: Int? = none,
-  required_minutes: Int? = none,
-  call: Text = "",
-  previous_wrap: Text? = none,
-  previous_location: Text? = none,
-  travel_minutes: Int? = none,
-  sheet: Text,
-  note: Text,
-}
-
-CallRow is csv.Csv
+const day_columns: List<Text> = [
+  "person", "status", "minutes_short", "rest_minutes", "required_minutes", "call", "previous_wrap",
+  "previous_location", "travel_minutes", "sheet", "note",
+]
 
 // A sheet with no date could be any day's.
 fn could_be_for(sheet: UnreadableSheet, day: Day) -> Bool {
@@ -52,29 +44,45 @@ fn could_be_for(sheet: UnreadableSheet, day: Day) -> Bool {
 }
 
 pub fn day_text(day: Day, unreadable: [UnreadableSheet]) -> Text {
-  var rows = unreadable
-    .filter(found => could_be_for(found, day))
-    .map(found => CallRow { status: "UNREADABLE", sheet: found.name, note: found.reason })
-  for measured in day.turnarounds { rows.push(call_row(measured)) }
-  csv_text(rows)
+  claim is_day_report(result, day, unreadable)
+
+  csv_text(day_table(day, unreadable))
 }
 
-fn call_row(measured: Turnaround) -> CallRow {
-  verdict = measured.verdict()
-  CallRow {
-    person: measured.shift.person,
-    status: status(verdict),
-    minutes_short: if verdict is :forced(short) { short } else { none },
-    rest_minutes: measured.rest(),
-    required_minutes: measured.required,
-    call: time_text(measured.shift.call),
-    previous_wrap: measured.previous.map(previous => time_text(previous.wrap)),
-    previous_location: measured.previous?.location,
-    travel_minutes: measured.previous?.travel,
-    sheet: measured.shift.sheet,
-    note: note(measured),
-  }
+fn day_table(day: Day, unreadable: [UnreadableSheet]) -> List<List<Text>> {
+  claim is_day_table(result, day, unreadable)
+  claim csv.has_valid_row_sizes(result)
+
+  var table: List<List<Text>> = [day_columns]
+  table.append(unreadable.filter(found => could_be_for(found, day)).map(unreadable_row))
+  table.append(day.turnarounds.map(call_row))
+  table
 }
+
+fn unreadable_row(sheet: UnreadableSheet) -> List<Text> {
+  ["", "UNREADABLE", "", "", "", "", "", "", "", sheet.name, sheet.reason]
+}
+
+fn call_row(measured: Turnaround) -> List<Text> {
+  claim result.size == day_columns.size and shows_call(result, measured)
+
+  verdict = measured.verdict()
+  [
+    measured.shift.person,
+    status(verdict),
+    if verdict is :forced(short) { "{short}" } else { "" },
+    number_text(measured.rest()),
+    number_text(measured.required),
+    time_text(measured.shift.call),
+    measured.previous.map(previous => time_text(previous.wrap)) else "",
+    measured.previous?.location else "",
+    number_text(measured.previous?.travel),
+    measured.shift.sheet,
+    note(measured),
+  ]
+}
+
+fn number_text(number: Int?) -> Text { number.map(value => "{value}") else "" }
 
 // Those in capitals need someone's attention.
 table status(verdict: Verdict) -> Str {
@@ -103,64 +111,67 @@ fn time_text(at: ShiftTime) -> Text {
   "{at.local.date} {at.local.time.hour.zero_pad(2)}:{at.local.time.minute.zero_pad(2)}"
 }
 
-data SummaryRow {
-  file: Text,
-  status: Text,
-  calls: Int? = none,
-  forced: Int? = none,
-  unchecked: Int? = none,
-  repeats: Int? = none,
-  note: Text = "",
-}
-
-SummaryRow is csv.Csv
+const summary_columns: List<Text> = [
+  "file", "status", "calls", "forced", "unchecked", "repeats", "note",
+]
 
 // Lists the unreadable sheets, which may have no day's report to appear in, and then the days.
 // `saved_names` is what's in the report folder. An earlier run may have left a report there whose
 // sheet has since been moved or given another date, and nobody should pay from it by mistake.
 pub fn summary_text(found: Ledger, saved_names: [Text]) -> Text {
-  var rows = found.unreadable.map(sheet => SummaryRow {
-    file: sheet.name,
-    status: "UNREADABLE",
-    note: sheet.reason,
-  })
+  claim is_summary(result, found)
 
-  for day in found.days { rows.push(summary_row(day, found.unreadable)) }
+  csv_text(summary_table(found, saved_names))
+}
+
+fn summary_table(found: Ledger, saved_names: [Text]) -> List<List<Text>> {
+  claim is_summary_table(result, found)
+  claim csv.has_valid_row_sizes(result)
 
   dates = Set.of(found.days.map(day => day.date))
-  for name in saved_names {
-    if date_of(name) is some(date) and not dates.has(date) {
-      rows.push(SummaryRow { file: name, status: "LEFT OVER", note: "that day has no sheet now" })
-    }
-  }
+  left_over = saved_names.filter(name => date_of(name) is some(date) and not dates.has(date))
 
-  csv_text(rows)
+  var table: List<List<Text>> = [summary_columns]
+  table.append(found.unreadable.map(sheet => file_row(sheet.name, "UNREADABLE", sheet.reason)))
+  table.append(found.days.map(day => summary_row(day, found.unreadable)))
+  table.append(left_over.map(name => file_row(name, "LEFT OVER", "that day has no sheet now")))
+  table
 }
 
-fn summary_row(day: Day, unreadable: [UnreadableSheet]) -> SummaryRow {
-  verdicts = day.turnarounds.map(measured => measured.verdict())
-  SummaryRow {
-    file: day_name(day.date),
-    status: if unreadable.any(sheet => could_be_for(sheet, day)) {
-      "INCOMPLETE"
-    } else {
-      "written"
-    },
-    calls: verdicts.size,
-    forced: verdicts.count(verdict => verdict is :forced(_)),
-    unchecked: verdicts.count(verdict => verdict is :unchecked),
-    repeats: verdicts.count(verdict => verdict is :repeat),
-  }
+// A row of the summary that has no counts.
+fn file_row(name: Str, status: Str, note: Str) -> List<Text> {
+  [name, status, "", "", "", "", note]
 }
 
-fn csv_text<Row: csv.Csv>(rows: [Row]) -> Text {
-  // Left to itself, the writer would put a ' before each date and time.
-  var writer =
-    csv.Writer.for_people(',', csv.column_names<Row>().map(_ => csv.ColumnFormat.general))
-  writer.write_header<Row>()
-  for row in rows {
-    writer.write_record(row) catch _ { panic("each field of a row fits in one cell") }
+fn summary_row(day: Day, unreadable: [UnreadableSheet]) -> List<Text> {
+  claim result.size == summary_columns.size and shows_day(result, day, unreadable)
+
+  calls = day.turnarounds
+  [
+    day_name(day.date),
+    if unreadable.any(sheet => could_be_for(sheet, day)) { "INCOMPLETE" } else { "written" },
+    "{calls.size}",
+    "{calls.count(call => call.verdict() is :forced(_))}",
+    "{calls.count(call => call.verdict() is :unchecked)}",
+    "{calls.count(call => call.verdict() is :repeat)}",
+    "",
+  ]
+}
+
+fn csv_text(table: [List<Text>]) -> Text {
+  proved require csv.has_valid_row_sizes(table)
+  claim reads_as(result, table)
+
+  var writer = csv.Writer.for_people(',')
+  for at, row in table {
+    invariant writer.escapes_formulas() and writer.separator_byte() == ','
+    invariant csv.is_written_table(writer.pending_text(), table[..at], ',', true)
+
+    spec before = writer.pending_text()
+    writer.write_row(row)
+    proof csv.written_table_grows(writer.pending_text(), before, table, at, writer)
   }
 
+  proof csv.written_table_reads_back(writer.pending_text(), table, ',', true)
   byte_order_mark + writer.take_text()
 }
