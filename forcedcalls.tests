@@ -3,7 +3,7 @@ import file_details
 import sim
 import system { FakeDisk }
 import tasks
-import ./src/samples { los_angeles }
+import ./src/samples { date, los_angeles }
 
 with Fs, Disk, FileInfo, FileControl = FakeDisk.new()
 
@@ -208,7 +208,7 @@ test "the lookup is asked about the name as the sheet spells it, and the sheet's
     grants.writable("reports"),
     travel_table(),
     los_angeles(),
-    (person, date) => Map.of_pairs(rules).get((person, date.day)) else fail NotOnASheet {},
+    (person, when) => Map.of_pairs(rules).get((person, when.day)) else fail NotOnASheet {},
   )
 
   expect found.days.map(day => day.turnarounds.map(call => call.required)) == [[540, 600], [660]]
@@ -226,66 +226,183 @@ test "if the lookup fails, nothing is written" {
     grants.writable("reports"),
     travel_table(),
     los_angeles(),
-    (_, date) => if date.day == 2 { fail RulesAreDown {} } else { 600 },
+    (_, when) => if when.day == 2 { fail RulesAreDown {} } else { 600 },
   ) fails RulesAreDown {}
   expect not Fs.is_folder("reports")
 }
 
 // Few people, days and times, so that shifts often tie and overlap.
 type Person = ann | bo
-type DayOfMarch = Int where 1 <= it <= 4
-type QuarterHour = Int where 0 <= it < 96
+type ShootDay = Int where 0 <= it < 4
+type QuarterHour = Int where 0 <= it < 192
 type ShiftLength = Int where 1 <= it < 1440
 
-data Line {
-  person: Person,
-  day: DayOfMarch,
-  start: QuarterHour,
-  length: ShiftLength,
-  is_at_ranch: Bool,
+table Place | travel: Int {
+  stage     | 0
+  ranch     | 45
+  desert    | 150
 }
 
+// The clocks change at 02:00 on a shoot's third day, unless it's in winter.
+table Season | first_day: Str {
+  winter     | "2027-02-27"
+  spring     | "2027-03-12"
+  fall       | "2027-11-05"
+}
+
+data Line { person: Person, day: ShootDay, start: QuarterHour, length: ShiftLength, place: Place }
+
+// The day of each sheet that can't be read, or none for a stray file with no date.
+type TornSheets = List<ShootDay?> where it.size <= 2
+
+// These two are as the clocks show them, in minutes since the shoot's first day began.
 fn Line.call(self) -> Int { @day * 1440 + @start * 15 }
 
-fn Line.back(self) -> Int {
-  @call() + @length + if @is_at_ranch { 45 } else { 0 }
+fn Line.wrap(self) -> Int { min(@call() + @length, @day * 1440 + 2879) }
+
+const clock_change = 2 * 1440 + 120
+
+// These two are in real minutes. In the odd hour, a call is taken early and a wrap late.
+fn Season.called(self, line: Line) -> Int {
+  line.call() + match self {
+    :spring if line.call() >= clock_change => -60
+    :fall if line.call() >= clock_change => 60
+    else => 0
+  }
 }
 
-fn on_the_clock(minute: Int) -> Text { "{minute / 60 % 24}:{(minute % 60).zero_pad(2)}" }
+fn Season.back(self, line: Line) -> Int {
+  line.wrap() + line.place.travel + match self {
+    :spring if line.wrap() >= clock_change + 60 => -60
+    :fall if line.wrap() >= clock_change - 60 => 60
+    else => 0
+  }
+}
 
-// The status, shortfall and rest that SPEC.md asks for, worked out the slow way.
-fn model_cells(lines: [Line], at: Size) -> Text {
+fn Season.date(self, day: Int) -> time.Date {
+  date(@first_day).plus_days(day) else panic("that's in 2027")
+}
+
+fn hours_and_minutes(minute: Int) -> Text {
+  "{(minute / 60).zero_pad(2)}:{(minute % 60).zero_pad(2)}"
+}
+
+// Of the days on which nobody works, every other one has an empty sheet and the rest have none.
+fn has_sheet(day: Int, lines: [Line], torn: [ShootDay?]) -> Bool {
+  day % 2 == 0 or torn.has(day) or lines.any(line => line.day == day)
+}
+
+fn add_shoot(season: Season, lines: [Line], torn: [ShootDay?]) {
+  io.remove_tree("sheets")
+  io.make_folders("sheets")
+  if torn.has(none) { add_sheet("stray.csv", []) }
+  for day in 0..4 {
+    var written = lines.filter(line => line.day == day).map(line => {
+      call = hours_and_minutes(line.start * 15)
+      "{line.person.name},{call},{hours_and_minutes(line.wrap() % 1440)},{line.place.name}"
+    })
+
+    if torn.has(day) { written.push("Cy,7:00,TBD,Stage") }
+    if has_sheet(day, lines, torn) { add_sheet("{season.date(day)}.csv", written) }
+  }
+}
+
+fn saved_table(name: Str) -> List<List<Text>> { csv.rows(io.read_text("reports/{name}"), ',')[1..] }
+
+// The status, shortfall and rest that SPEC.md and NOTES.md ask for, worked out the slow way.
+// `lines` are the readable ones, in order of call time.
+fn model_cells(season: Season, lines: [Line], at: Size, torn: [ShootDay?]) -> List<Text> {
   line = lines[at]
-  if lines[..at].any(other => other.person == line.person and other.call() == line.call()) {
-    return "REPEAT,,"
-  }
+  call = season.called(line)
+  earlier = lines[..at].filter(other => other.person == line.person)
+  if earlier.any(other => season.called(other) == call) { return ["REPEAT", "", ""] }
 
-  earlier = lines.filter(other => other.person == line.person and other.call() < line.call())
-  back = earlier.map(other => other.back()).max() else return "first call,,"
+  previous = earlier.sorted_by(other => season.back(other)).last()
+  is_in_doubt = torn.any(torn_day => {
+    day = torn_day else return true
+    if day * 1440 > line.call() { return false }
+    known = previous else return true
+    latest = Line { person: line.person, day, start: 191, length: 14, place: :desert }
+    day >= min(known.day, line.day) or season.back(latest) > season.back(known)
+  })
+
+  back = previous.map(known => season.back(known))
+    else return [if is_in_doubt { "UNCHECKED" } else { "first call" }, "", ""]
   required = if line.person is :ann { 600 } else { 720 }
-  if line.call() < back { return "FORCED,{required},0" }
-  rest = line.call() - back
-  if rest < required { "FORCED,{required - rest},{rest}" } else { "ok,,{rest}" }
+  if call < back { return ["FORCED", "{required}", "0"] }
+  rest = call - back
+  if rest < required { return ["FORCED", "{required - rest}", "{rest}"] }
+  [if is_in_doubt { "UNCHECKED" } else { "ok" }, "", "{rest}"]
 }
 
-test "the saved reports agree with a plain model" (lines: List<Line>) {
-  for day in 1..=4 {
-    add_sheet("2027-03-0{day}.csv", lines.filter(line => line.day == day).map(line => {
-      location = if line.is_at_ranch { "Ranch" } else { "Stage" }
-      "{line.person.name},{on_the_clock(line.call())},{on_the_clock(line.call() + line.length)},{location}"
-    }))
+// A day's rows, each as its person, status, shortfall, rest, call and sheet.
+fn model_report(season: Season, lines: [Line], day: Int, torn: [ShootDay?]) -> List<List<Text>> {
+  sheet = "{season.date(day)}.csv"
+  var expected = List<List<Text>>()
+  if torn.has(day) { expected.push(["", "UNREADABLE", "", "", "", sheet]) }
+  if torn.has(none) { expected.push(["", "UNREADABLE", "", "", "", "stray.csv"]) }
+
+  readable =
+    lines.filter(line => not torn.has(line.day)).sorted_by(line => (season.called(line), line.day))
+  for at, line in readable {
+    if line.day != day { continue }
+    var row: List<Text> = [line.person.name]
+    row.append(model_cells(season, readable, at, torn))
+    row.push("{season.date(line.call() / 1440)} {hours_and_minutes(line.call() % 1440)}")
+    row.push(sheet)
+    expected.push(row)
   }
 
+  expected
+}
+
+test "the saved reports agree with a plain model" (
+  season: Season,
+  lines: List<Line>,
+  torn: TornSheets,
+) {
+  add_shoot(season, lines, torn)
   _ = run()
-  for day in 1..=4 {
-    var expected = List<Text>()
-    for at, line in lines {
-      if line.day == day { expected.push("{line.person.name},{model_cells(lines, at)}") }
-    }
 
-    saved = csv.rows(io.read_text("reports/turnaround-2027-03-0{day}.csv"), ',')
-    expect saved[1..].map(row => row[..4].join(",")).sorted() == expected.sorted()
+  summary = saved_table("summary.csv")
+  days = [0, 1, 2, 3].filter(day => has_sheet(day, lines, torn))
+  expect io.list_names("reports").size == days.size + 1
+  expect summary.size == Set.of(torn).size + days.size
+  for torn_day in torn {
+    name = torn_day.map(day => "{season.date(day)}.csv") else "stray.csv"
+    expect summary.any(row => row[0] == name and row[1] == "UNREADABLE")
   }
+
+  for day in days {
+    name = "turnaround-{season.date(day)}.csv"
+    expected = model_report(season, lines, day, torn)
+    expect saved_table(name).map(row => row[..4] + [row[5], row[9]]) == expected
+
+    calls = expected.filter(row => row[1] != "UNREADABLE").map(row => row[1])
+    state = if calls.size < expected.size { "INCOMPLETE" } else { "written" }
+    counts =
+      ["FORCED", "UNCHECKED", "REPEAT"].map(word => "{calls.count(status => status == word)}")
+    expect summary.any(row => row.join(",") == "{name},{state},{calls.size},{counts.join(",")},")
+  }
+}
+
+fn calls_of(found: Ledger) -> List<Turnaround> { found.days.flat_map(day => day.turnarounds) }
+
+test "correcting a sheet changes no call that was passed as fine" (
+  season: Season,
+  lines: List<Line>,
+  torn: ShootDay,
+) {
+  add_shoot(season, lines, [torn])
+  passed = calls_of(run()).filter(call => call.verdict() is :rested | :first_call)
+  add_shoot(season, lines, [])
+  judged = calls_of(run()).filter(call => not call.is_repeat)
+
+  expect passed.all(before => judged.any(after => {
+    after.shift.person == before.shift.person
+      and after.shift.call.utc_minute == before.shift.call.utc_minute
+      and (after.verdict(), after.rest()) == (before.verdict(), before.rest())
+  }))
 }
 
 fn add_forced_call() {
