@@ -39,7 +39,10 @@ fn parse_hours_and_minutes(text: Str) -> SheetMinute? {
 // A wrap that's written as earlier than its call is after midnight. Returns none if even that
 // doesn't put it after the call, or if the two are equal, which could mean no work or a whole day.
 pub fn wrap_after(call: SheetMinute, written: SheetMinute) -> SheetMinute? {
-  claim if result is some(wrap) { wrap > call }
+  claim if result is some(wrap) {
+    wrap > call and wrap % minutes_per_day == written % minutes_per_day
+  }
+
   claim if written > call { result == written }
   claim if written < call < minutes_per_day { result == written + minutes_per_day }
 
@@ -50,9 +53,35 @@ pub fn wrap_after(call: SheetMinute, written: SheetMinute) -> SheetMinute? {
 
 pub type Event = call | wrap
 
+spec fn minute_of(moment: Moment) -> Int { moment.micros().floor_div(60_000_000) }
+
 // A time that the clocks skip or repeat has two readings. The doubt goes to the crew, so a call
 // gets the earlier one and a wrap the later. Returns none past the end of the year 9999.
 pub fn locate(event: Event, day: time.Date, minute: SheetMinute, clocks: zone.Zone) -> ShiftTime? {
+  claim (result is none) == (day.plus_days(minute / minutes_per_day) is none)
+  claim if result is some(at) {
+    (at.local.date.day_number() - day.day_number()) * 1440
+        + at.local.time.hour * 60
+        + at.local.time.minute
+      == minute
+  }
+
+  // If the clocks ever show that time, they show it in the minute that's returned. A call gets the
+  // first such minute, and a wrap the last. The zone library promises nothing of the end years.
+  claim if result is some(at) and 0 < at.local.date.year < 9999 {
+    every shown: Moment {
+      if clocks.shows(shown, at.local) {
+        (any found: Moment {
+          clocks.shows(found, at.local) and minute_of(found) == at.utc_minute
+        })
+          and match event {
+            :call => at.utc_minute <= minute_of(shown)
+            :wrap => at.utc_minute >= minute_of(shown)
+          }
+      }
+    }
+  }
+
   local = zone.LocalTime {
     date: try day.plus_days(minute / minutes_per_day),
     time: time.TimeOfDay { hour: minute / 60 % 24, minute: minute % 60, second: 0, ms: 0 },
