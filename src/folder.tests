@@ -1,4 +1,5 @@
 import system { FakeDisk }
+import tasks
 import ./samples { date, los_angeles }
 import ./travel { TravelTable }
 
@@ -41,4 +42,14 @@ test "every file that isn't hidden is either read, or named with the reason" {
 
 test "a missing folder isn't taken for an empty one" {
   expect read_folder("nowhere") fails io.Error { reason: :missing, .. }
+}
+
+test "a read that's canceled isn't blamed on the sheet" {
+  Fs.write_file("sheets/2027-03-01.csv", good_sheet)
+  travel = TravelTable([("Stage", 0)])
+  production = Production { travel, clocks: los_angeles() }
+  expect tasks.limit_waits(
+    0s,
+    () => read_sheet(grants.readable("sheets"), "2027-03-01.csv", production),
+  ) fails io.Error { reason: :canceled, .. }
 }
