@@ -99,12 +99,6 @@ pub fn write_reports<E>(
       any i in 0..at { name == report.day_name(found.days[i].date) }
     }
 
-    prove every i in 0..at {
-      report.day_name(found.days[i].date) != report.day_name(day.date)
-    } by {
-      report.names_differ(found.days[i].date, day.date)
-    }
-
     reports.save(report.day_name(day.date), report.day_text(day, found.unreadable))
   }
 

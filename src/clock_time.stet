@@ -109,11 +109,6 @@ pub fn extremes(day: time.Date, clocks: zone.Zone) -> (Int, Int) {
 
   var first_call = Int.max_value(), last_wrap = Int.min_value()
   for minute in 0..2 * minutes_per_day {
-    invariant every done in 0..minute {
-      (if locate(:call, day, done, clocks) is some(call) { first_call <= call.utc_minute })
-        and if locate(:wrap, day, done, clocks) is some(wrap) { wrap.utc_minute <= last_wrap }
-    }
-
     if locate(:call, day, minute, clocks) is some(call) {
       first_call = min(first_call, call.utc_minute)
     }

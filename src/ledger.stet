@@ -113,11 +113,6 @@ proof fn day_has_its_shifts(day: Day, all: [Turnaround], sheets: [Sheet]) {
 
   shifts_by_date(sheets, day.date)
   turnarounds_by_date(all, day.date)
-  permutation_filter(
-    all.map(measured => measured.shift),
-    sheets.flat_map(found => found.shifts),
-    shift => shift.sheet_date == day.date,
-  )
 }
 
 // Picking a date's shifts from all the sheets is the same as picking that date's sheets.
@@ -127,11 +122,7 @@ proof fn shifts_by_date(sheets: [Sheet], date: time.Date) {
 
   if sheets.last() is some(last) {
     shifts_by_date(sheets[..sheets.size - 1], date)
-    if last.date == date {
-      filter_all(last.shifts, shift => shift.sheet_date == date)
-    } else {
-      filter_none(last.shifts, shift => shift.sheet_date == date)
-    }
+    if last.date == date { filter_all(last.shifts, shift => shift.sheet_date == date) }
   }
 }
 

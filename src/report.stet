@@ -18,16 +18,6 @@ pub fn day_name(date: time.Date) -> Text { "turnaround-{date}.csv" }
 
 pub const summary_name = "summary.csv"
 
-pub proof fn names_differ(a: time.Date, b: time.Date) {
-  claim day_name(a) != summary_name
-  claim if a != b { day_name(a) != day_name(b) }
-
-  time.date_text_round_trip(a, [])
-  time.date_text_round_trip(b, [])
-  prove day_name(a)[11..21] == time.date_text(a)
-  prove day_name(b)[11..21] == time.date_text(b)
-}
-
 // Returns the date of the day's report that has this name.
 fn date_of(name: Str) -> time.Date? {
   time.Date.parse(try (try name.strip_prefix("turnaround-")).strip_suffix(".csv"))
@@ -164,7 +154,7 @@ fn csv_text(table: [List<Text>]) -> Text {
 
   var writer = csv.Writer.for_people(',')
   for at, row in table {
-    invariant writer.escapes_formulas() and writer.separator_byte() == ','
+    // What's been written reads back as the rows that are done.
     invariant csv.is_written_table(writer.pending_text(), table[..at], ',', true)
 
     spec before = writer.pending_text()

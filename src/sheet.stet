@@ -64,6 +64,9 @@ pub fn parse(name: Str, date: time.Date, text: Str, production: Production) -> S
 
 fn parse_shifts(name: Str, date: time.Date, text: Str, production: Production) -> List<Shift> {
   claim if succeeds { has_lines_of(result, text, date, production) }
+  claim if succeeds {
+    every shift in result { shift.sheet == name and shift.sheet_date == date }
+  }
 
   var reader = csv.named_reader(text, ',')
   reader.rename_columns(names.key)
