@@ -62,8 +62,8 @@ pub fn build<E>(
 
   // All the calls are measured together, and keep their order and their verdicts.
   claim if succeeds {
-    any turnaround.measure(_, _, _, _) returned all {
-      every day in result.days {
+    any turnaround.measure(given, _, _, _) returned all {
+      given == contents.sheets.flat_map(found => found.shifts) and every day in result.days {
         day.turnarounds == all.filter(measured => measured.shift.sheet_date == day.date)
       }
     }
