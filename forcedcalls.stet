@@ -30,9 +30,9 @@ pub type Verdict = turnaround.Verdict
 // returns what they say. A sheet that can't be read doesn't fail the call, so look at `unreadable`.
 //
 // - `clocks` is the time zone that the sheets are written in.
-// - `required_turnaround` gets a name as it's written on a sheet, and that sheet's date. It returns
-//   the minutes of rest that the person is due before that day's call, or none if it doesn't know
-//   them. If it fails, so does this call, and nothing has been written.
+// - `required_turnaround` gets a name as a sheet spells it, less any extra spaces, and that sheet's
+//   date. It returns the minutes of rest that the person is due before that day's call, or none if
+//   it doesn't know them. If it fails, so does this call, and nothing has been written.
 pub fn write_reports<E>(
   sheets: grants.Readable,
   reports: grants.Writable,
