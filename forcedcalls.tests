@@ -31,6 +31,17 @@ fn run(clocks: zone.Zone = los_angeles()) -> Ledger {
   )
 }
 
+// The lookup knows just one person, in just this spelling.
+fn run_with_one_rule(known: Str, due: Minutes) -> Ledger {
+  write_reports(
+    grants.readable("sheets"),
+    grants.writable("reports"),
+    travel_table(),
+    los_angeles(),
+    (person, _) => if person == known { due } else { none },
+  )
+}
+
 fn saved_lines(name: Str) -> List<Text> {
   text = io.read_text("reports/{name}")
   expect text.starts_with("\u{feff}")
@@ -147,6 +158,22 @@ test "a copy of a sheet doesn't force anyone's call" {
     "Ann,first call,,,600,2027-03-01 07:00,,,,2027-03-01 (1).csv,",
     "Ann,REPEAT,,,600,2027-03-01 07:00,,,,2027-03-01.csv,an earlier line has the same person and call time",
   ]
+}
+
+test "a shift counts toward the next call however the name was typed" {
+  (usual, other) = each(
+    ("Ann Lee", "Ann Lee\u{200b}"),
+    ("Ann Lee", "\u{202a}Ann Lee\u{202c}"),
+    ("Pat O'Brien", "Pat O’Brien"),
+    ("Jean-Luc Roy", "Jean\u{2011}Luc Roy"),
+    ("Ali Yılmaz", "ALI YILMAZ"),
+    ("Deniz Ak", "DENİZ AK"),
+  )
+
+  add_sheet("2027-03-01.csv", ["{usual},7:00,15:00,Stage"])
+  add_sheet("2027-03-02.csv", ["{other},7:00,23:00,Stage"])
+  add_sheet("2027-03-03.csv", ["{usual},7:00,15:00,Stage"])
+  expect calls_of(run_with_one_rule(usual, 600)).last()?.verdict() == :forced(120)
 }
 
 test "a name can't run as a formula" {
