@@ -19,8 +19,28 @@ pub fn tidy(name: Str) -> Text {
   tidied
 }
 
-// Names have the same key if they differ only in case, in spacing or in how an accent is encoded.
-pub fn key(name: Str) -> Text { unicode.name_key(tidy(name)) }
+// Names have the same key if they differ only in case, in extra spaces, in characters that can't be
+// seen, in the style of a quote or a dash, or in how an accent is encoded.
+pub fn key(name: Str) -> Text {
+  var plain = ""
+  for character in unicode.name_key(name).chars {
+    if not unicode.is_default_ignorable(character) { plain.push_char(plain_form(character)) }
+  }
+
+  // A Turkish İ in lower case is an i with a second dot.
+  tidy(plain).replace("i\u{307}", "i")
+}
+
+fn plain_form(character: Char) -> Char {
+  match character {
+    '‘' | '’' | 'ʼ' => '\''
+    '“' | '”' => '"'
+    '\u{2010}'..='\u{2014}' => '-'
+    // In capitals, a Turkish ı can't be told from an English i.
+    'ı' => 'i'
+    else => character
+  }
+}
 
 expect tidy(" Ann \u{a0}de\tVries\n") == "Ann de Vries"
 expect key("JOSÉ  Ruiz") == key("Jose\u{301} Ruiz")
