@@ -160,6 +160,28 @@ test "a copy of a sheet doesn't force anyone's call" {
   ]
 }
 
+test "a call that's listed twice is judged by the spelling that the lookup knows" {
+  add_sheet("2027-03-01.csv", ["Ann,7:00,23:00,Stage"])
+  add_sheet("2027-03-02 A.csv", ["ANN,7:00,19:00,Stage"])
+  add_sheet("2027-03-02 B.csv", ["Ann,7:00,19:00,Stage"])
+  expect calls_of(run_with_one_rule("Ann", 600)).map(call => call.verdict())
+    == [:first_call, :repeat, :forced(120)]
+}
+
+test "a call that's on two days' sheets is judged by the longer turnaround" {
+  add_sheet("2027-03-01.csv", ["Ann,6:00,14:00,Stage", "Ann,25:00,9:00,Stage"])
+  add_sheet("2027-03-02.csv", ["Ann,1:00,9:00,Stage"])
+  found = write_reports(
+    grants.readable("sheets"),
+    grants.writable("reports"),
+    travel_table(),
+    los_angeles(),
+    (_, when) => if when.day == 2 { 720 } else { 600 },
+  )
+
+  expect calls_of(found).map(call => call.verdict()) == [:first_call, :repeat, :forced(60)]
+}
+
 test "a shift counts toward the next call however the name was typed" {
   (usual, other) = each(
     ("Ann Lee", "Ann Lee\u{200b}"),
