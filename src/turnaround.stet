@@ -157,6 +157,23 @@ pub fn measure<E>(
     }
   }
 
+  // Listing a call twice never costs anyone a penalty. If any line's turnaround was cut short, the
+  // call is flagged as short by at least that much.
+  claim if succeeds {
+    every line in result {
+      every other in shifts {
+        if line.required is some(required) and is_earlier(other, line.shift) {
+          rest = max(0, line.shift.call.utc_minute - (other.wrap.utc_minute + other.travel))
+          rest >= required or any judged in result {
+            history.is_same_call(judged.shift, line.shift)
+              and judged.verdict() is :forced(short)
+              and short >= required - rest
+          }
+        }
+      }
+    }
+  }
+
   // Nobody is passed as rested if any earlier shift of theirs left them too little time.
   claim if succeeds {
     every turnaround in result {
