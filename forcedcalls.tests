@@ -156,7 +156,7 @@ test "a copy of a sheet doesn't force anyone's call" {
   _ = run()
   expect rows("2027-03-01") == [
     "Ann,first call,,,600,2027-03-01 07:00,,,,2027-03-01 (1).csv,",
-    "Ann,REPEAT,,,600,2027-03-01 07:00,,,,2027-03-01.csv,an earlier line has the same person and call time",
+    "Ann,REPEAT,,,600,2027-03-01 07:00,,,,2027-03-01.csv,another line has the same person and call time",
   ]
 }
 

@@ -1,33 +1,55 @@
 // Finds what came before each call, in a list of shifts that's in order of call time.
 
-import ./shift { Shift }
+import ./shift { Minutes, Shift }
 
 // True if `found` is the one among the first `end` shifts from which this person got back last.
-pub spec fn is_last_back(shifts: [Shift], end: Int, person_key: Str, found: Int) -> Bool {
+spec fn is_last_back(shifts: [Shift], end: Int, person_key: Str, found: Int) -> Bool {
   0 <= found < end <= shifts.size and shifts[found].person_key == person_key and every j in 0..end {
     if shifts[j].person_key == person_key { shifts[j].back_at() <= shifts[found].back_at() }
+  }
+}
+
+// True if `other` is a shift of the same person's that began before `shift`.
+pub spec fn is_earlier(other: Shift, shift: Shift) -> Bool {
+  other.person_key == shift.person_key and other.call.utc_minute < shift.call.utc_minute
+}
+
+// True if `previous` is the earlier shift that the person got back from last, or they had none.
+spec fn is_previous(shifts: [Shift], shift: Shift, previous: Size?) -> Bool {
+  match previous {
+    some(found) => found < shifts.size
+      and is_earlier(shifts[found], shift)
+      and every other in shifts {
+        if is_earlier(other, shift) { other.back_at() <= shifts[found].back_at() }
+      }
+    none => every other in shifts { not is_earlier(other, shift) }
   }
 }
 
 // Returns the position of the shift that each one's rest is measured from. Shifts can overlap, so
 // that's the one that the person got back from last, which needn't be the one that began last.
 pub fn previous_shifts(shifts: [Shift]) -> List<Size?> {
-  claim result.size == shifts.size
-  claim every i in 0..shifts.size {
-    match result[i] {
-      some(found) => is_last_back(shifts, i, shifts[i].person_key, found)
-      none => every j in 0..i { shifts[j].person_key != shifts[i].person_key }
-    }
+  proved require every j in 0..shifts.size {
+    every i in 0..j { shifts[i].call.utc_minute <= shifts[j].call.utc_minute }
   }
+
+  claim result.size == shifts.size
+  claim every i in 0..shifts.size { is_previous(shifts, shifts[i], result[i]) }
 
   var previous = List<Size?>(), last_back = Map<Text, Size>()
   for at, shift in shifts {
     invariant previous.size == at
+    invariant every i in 0..at { is_previous(shifts, shifts[i], previous[i]) }
     invariant every key, found in last_back { is_last_back(shifts, at, key, found) }
     invariant every j in 0..at { last_back.has(shifts[j].person_key) }
 
     found = last_back.get(shift.person_key)
-    previous.push(found)
+    previous.push(match found {
+      // The lines that list one call all follow the same shift.
+      some(j) if shifts[j].call.utc_minute == shift.call.utc_minute => previous[j]
+      else => found
+    })
+
     if found is some(j) and shifts[j].back_at() > shift.back_at() { continue }
     last_back[shift.person_key] = at
   }
@@ -39,25 +61,42 @@ pub spec fn is_same_call(a: Shift, b: Shift) -> Bool {
   a.person_key == b.person_key and a.call.utc_minute == b.call.utc_minute
 }
 
-// Says of each shift whether an earlier one has the same person and call time, as happens when
-// someone is on two units' sheets, or a sheet has been copied.
-pub fn repeats(shifts: [Shift]) -> List<Bool> {
+// Any turnaround that's known outranks one that isn't.
+pub fn strictness(required: Minutes?) -> Int { required else -1 }
+
+// True if, of the first `end` lines, `found` is the first of the strictest that list its call.
+spec fn is_strictest(shifts: [Shift], required: [Minutes?], end: Int, found: Int) -> Bool {
+  0 <= found < end <= shifts.size == required.size and every j in 0..end {
+    if is_same_call(shifts[j], shifts[found]) {
+      strictness(required[j]) < strictness(required[found])
+        or (required[j] == required[found] and found <= j)
+    }
+  }
+}
+
+// Several lines can list one call, as when someone is on two units' sheets or a sheet has been
+// copied. For each line, returns the position of the one that its call is judged by. That's the one
+// with the longest required turnaround, and the first of those that tie.
+pub fn judged_lines(shifts: [Shift], required: [Minutes?]) -> List<Size> {
+  proved require required.size == shifts.size
   claim result.size == shifts.size
   claim every i in 0..shifts.size {
-    result[i] == any j in 0..i { is_same_call(shifts[j], shifts[i]) }
+    is_strictest(shifts, required, shifts.size, result[i])
+      and is_same_call(shifts[result[i]], shifts[i])
   }
 
-  var is_repeat = List<Bool>(), calls = Set<(Text, Int)>()
+  var strictest = Map<(Text, Int), Size>()
   for at, shift in shifts {
-    invariant every j in 0..at { calls.has((shifts[j].person_key, shifts[j].call.utc_minute)) }
-    invariant every call in calls {
-      any j in 0..at {
-        shifts[j].person_key == call.0 and shifts[j].call.utc_minute == call.1
-      }
+    invariant every j in 0..at { strictest.has(call_key(shifts[j])) }
+    invariant every call, found in strictest {
+      is_strictest(shifts, required, at, found) and call == call_key(shifts[found])
     }
 
-    is_repeat.push(not calls.add((shift.person_key, shift.call.utc_minute)))
+    edit found = strictest.get_or_insert(call_key(shift), at)
+    if strictness(required[at]) > strictness(required[found]) { found = at }
   }
 
-  is_repeat
+  shifts.map(shift => strictest.get(call_key(shift)) else panic("every call was entered"))
 }
+
+fn call_key(shift: Shift) -> (Text, Int) { (shift.person_key, shift.call.utc_minute) }

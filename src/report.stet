@@ -84,7 +84,7 @@ table status(verdict: Verdict) -> Str {
 }
 
 fn note(measured: Turnaround) -> Text {
-  if measured.is_repeat { return "an earlier line has the same person and call time" }
+  if measured.is_repeat { return "another line has the same person and call time" }
   var notes = List<Text>()
   if measured.required is none {
     notes.push("no required turnaround is known for this person")

@@ -2,7 +2,7 @@
 
 import time
 import ./doubt
-import ./history
+import ./history { is_earlier }
 import ./sheet { Production, UnreadableSheet }
 import ./shift { Minutes, Shift }
 
@@ -69,11 +69,6 @@ pub fn Turnaround.verdict(self) -> Verdict {
   if @rest() is some(rest) and rest < required { return :forced(required - rest) }
   if @missing_sheet is not none { return :unchecked }
   if @previous is none { :first_call } else { :rested }
-}
-
-// True if `other` is a shift of the same person's that began before `shift`.
-spec fn is_earlier(other: Shift, shift: Shift) -> Bool {
-  other.person_key == shift.person_key and other.call.utc_minute < shift.call.utc_minute
 }
 
 // True if the rest is measured from the person's last return to base, or they have had none.
@@ -149,11 +144,14 @@ pub fn measure<E>(
     }
   }
 
-  // Of the lines that have the same person and call time, just the first is judged.
+  // Of the lines that have the same person and call time, exactly one is judged.
   claim if succeeds {
     every i in 0..result.size {
-      result[i].is_repeat
-        == any j in 0..i { history.is_same_call(result[j].shift, result[i].shift) }
+      result[i].is_repeat == any j in 0..result.size {
+        j != i
+          and not result[j].is_repeat
+          and history.is_same_call(result[j].shift, result[i].shift)
+      }
     }
   }
 
@@ -205,17 +203,20 @@ pub fn measure<E>(
   var in_order = copy shifts
   in_order.sort_by_int(shift => shift.call.utc_minute)
   previous_shifts = history.previous_shifts(in_order)
-  repeats = history.repeats(in_order)
+  due = in_order.map(shift => required_turnaround(shift.person, shift.sheet_date))
+  judged_lines = history.judged_lines(in_order, due)
 
   var turnarounds = List<Turnaround>()
   for at, shift in in_order {
     invariant turnarounds.size == at
     invariant every i in 0..at {
-      turnarounds[i].shift == in_order[i] and turnarounds[i].is_repeat == repeats[i]
+      turnarounds[i].shift == in_order[i]
+        and turnarounds[i].is_repeat == (judged_lines[i] != i)
+        and turnarounds[i].required == due[i]
     }
 
-    required = required_turnaround(shift.person, shift.sheet_date)
-    if repeats[at] {
+    required = due[at]
+    if judged_lines[at] != at {
       turnarounds.push(Turnaround { shift, previous: none, required, is_repeat: true })
       continue
     }
@@ -223,6 +224,14 @@ pub fn measure<E>(
     previous = previous_shifts[at].map(found => in_order[found])
     missing_sheet = gaps.first_where(gap => gap.puts_in_doubt(previous, shift))?.name
     turnarounds.push(Turnaround { shift, previous, required, missing_sheet })
+  }
+
+  // The line that's judged is the one that flags a repeated call.
+  prove every i, line in turnarounds {
+    judged = turnarounds[judged_lines[i]]
+    not judged.is_repeat
+      and history.is_same_call(judged.shift, line.shift)
+      and history.strictness(judged.required) >= history.strictness(line.required)
   }
 
   turnarounds
