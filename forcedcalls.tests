@@ -151,6 +151,16 @@ test "a sheet with no date is named in every day's report" {
     == [",UNREADABLE,,,,,,,,tuesday.csv,its name doesn't begin with a date such as 2027-03-01"]
 }
 
+test "a sheet that's hidden, or that a sync has left in the cloud, isn't taken for a day off" {
+  hidden = each(".2027-03-02.csv", ".2027-03-02.csv.icloud")
+  add_sheet("2027-03-01.csv", ["Ann,7:00,15:00,Stage"])
+  add_sheet(hidden, ["Ann,7:00,23:00,Stage"])
+  add_sheet("2027-03-03.csv", ["Ann,7:00,15:00,Stage"])
+
+  expect calls_of(run()).map(call => call.verdict()) == [:first_call, :unchecked]
+  expect rows("2027-03-02") == [",UNREADABLE,,,,,,,,{hidden},its name begins with a dot"]
+}
+
 test "a copy of a sheet doesn't force anyone's call" {
   for name in ["2027-03-01.csv", "2027-03-01 (1).csv"] { add_sheet(name, ["Ann,7:00,19:00,Stage"]) }
   _ = run()
