@@ -34,6 +34,15 @@ pub fn read_all(folder: grants.Readable, production: Production) -> Contents fai
     }
   }
 
+  // A file that's named for a day is never skipped, even if it's hidden.
+  claim if succeeds {
+    any grants.Readable.list_names(_, _) returned names {
+      every name in names {
+        sheet.date_in_name(name.trim_prefix(".")) is none or accounts_for(result, name)
+      }
+    }
+  }
+
   // No file is taken twice, or as both a sheet and an unreadable one.
   claim if succeeds {
     any grants.Readable.list_names(source, path) returned names {
