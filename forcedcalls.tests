@@ -158,7 +158,8 @@ test "a sheet that's hidden, or that a sync has left in the cloud, isn't taken f
   add_sheet("2027-03-03.csv", ["Ann,7:00,15:00,Stage"])
 
   expect calls_of(run()).map(call => call.verdict()) == [:first_call, :unchecked]
-  expect rows("2027-03-02") == [",UNREADABLE,,,,,,,,{hidden},its name begins with a dot"]
+  expect saved_table("turnaround-2027-03-02.csv").map(row => row.join(","))
+    == [",UNREADABLE,,,,,,,,{hidden},its name begins with a dot"]
 }
 
 test "a copy of a sheet doesn't force anyone's call" {

@@ -2,6 +2,7 @@
 
 import grants
 import io
+import time
 import ./sheet { BadSheet, Production, Sheet, UnreadableSheet }
 
 pub data Contents { sheets: List<Sheet> = [], unreadable: List<UnreadableSheet> = [] }
@@ -26,6 +27,13 @@ spec fn was_read_from(found: Sheet, folder: grants.Readable, production: Product
     }
 }
 
+// The day that a file is named for, even if it's hidden.
+fn date_of(name: Str) -> time.Date? { sheet.date_in_name(name.trim_prefix(".")) }
+
+// Hidden files, such as .DS_Store and a spreadsheet's lock, aren't sheets. But one that's named for
+// a day may be all there is of that day's sheet, as .2027-03-01.csv.icloud is.
+fn is_clutter(name: Str) -> Bool { name.starts_with(".") and date_of(name) is none }
+
 // Fails only if the folder can't be listed, or the task is canceled.
 pub fn read_all(folder: grants.Readable, production: Production) -> Contents fails io.Error {
   claim if succeeds {
@@ -47,31 +55,30 @@ pub fn read_all(folder: grants.Readable, production: Production) -> Contents fai
   claim if succeeds {
     any grants.Readable.list_names(source, path) returned names {
       identical(source, folder) and path == "." and every name: Text {
-        times_taken(result, name) == if name.starts_with(".") { 0 } else { names.count_of(name) }
+        times_taken(result, name) == if is_clutter(name) { 0 } else { names.count_of(name) }
       }
     }
   }
 
   claim if succeeds {
     (every found in result.sheets { was_read_from(found, folder, production) })
-      and every found in result.unreadable { found.date == sheet.date_in_name(found.name) }
+      and every found in result.unreadable { found.date == date_of(found.name) }
   }
 
   var contents = Contents {}
   names = folder.list_names(".")
   for at, name in names {
-    invariant every done in names[..at] { done.starts_with(".") or accounts_for(contents, done) }
+    invariant every done in names[..at] { is_clutter(done) or accounts_for(contents, done) }
     invariant every other: Text {
       times_taken(contents, other)
-        == if other.starts_with(".") { 0 } else { names[..at].count_of(other) }
+        == if is_clutter(other) { 0 } else { names[..at].count_of(other) }
     }
 
     invariant every found in contents.sheets { was_read_from(found, folder, production) }
 
-    // Hidden files, such as .DS_Store and a spreadsheet's lock, aren't sheets.
-    if name.starts_with(".") { continue }
+    if is_clutter(name) { continue }
     found = read_sheet(folder, name, production) catch BadSheet { reason } {
-      contents.unreadable.push(UnreadableSheet { name, date: sheet.date_in_name(name), reason })
+      contents.unreadable.push(UnreadableSheet { name, date: date_of(name), reason })
       continue
     }
 
@@ -86,6 +93,7 @@ fn read_sheet(folder: grants.Readable, name: Str, production: Production) -> She
     result.name == name and was_read_from(result, folder, production)
   }
 
+  if name.starts_with(".") { fail BadSheet { reason: "its name begins with a dot" } }
   date = sheet.date_in_name(name)
     else fail BadSheet { reason: "its name doesn't begin with a date such as 2027-03-01" }
   if not name.lower_ascii().ends_with(".csv") {

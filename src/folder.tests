@@ -12,9 +12,11 @@ fn read_folder(path: Path) -> Contents {
   read_all(grants.readable(path), Production { travel, clocks: los_angeles() })
 }
 
-test "every file that isn't hidden is either read, or named with the reason" {
+test "every file that isn't clutter is either read, or named with the reason" {
   for name in [
     ".DS_Store",
+    "._2027-03-01 B.CSV",
+    ".~lock.2027-03-01 B.CSV#",
     "2027-03-01 B.CSV",
     "2027-03-02.pdf",
     "monday.csv",
