@@ -22,6 +22,16 @@ test "every line is a shift, even one that's the same as the last or has no line
   expect parsed(text).shifts.map(shift => shift.person) == ["Bo", "Bo", "Ann"]
 }
 
+test "other columns are ignored even if they share a heading, as two meal breaks' do" {
+  text = "person,call,out,in,out,in,wrap,location\nBo,7:00,13:00,13:30,19:00,19:30,22:00,Stage\n"
+  expect parsed(text).shifts.map(shift => shift.wrap.local.time.hour) == [22]
+}
+
+test "a blank line is skipped however many cells it has" {
+  text = "person,call,wrap,location\nBo,7:00,9:00,Stage\n{each(" ", ",,", ",,,,,")}\n"
+  expect parsed(text).shifts.size == 1
+}
+
 expect parsed("person,call,wrap,location\n").shifts == []
 
 fn refusal(text: Str, day: Str = "2027-03-01") -> Text {
