@@ -34,6 +34,35 @@ test "a blank line is skipped however many cells it has" {
 
 expect parsed("person,call,wrap,location\n").shifts == []
 
+type OtherHeading = role | meal | unnamed
+type BlankWidth = Int where 1 <= it <= 6
+
+// A change to a sheet's layout, which leaves what it says alone. Positions wrap around.
+type Relayout = add_column(OtherHeading) | swap_columns(u8, u8) | add_blank_line(u8, BlankWidth)
+
+test "a sheet says the same however it's laid out" (changes: List<Relayout>) {
+  plain = "person,call,wrap,location\nAnn,18:00,4:30,Ranch\nBo,7:00,19:00,Stage"
+  var table = csv.rows(plain, ',')
+  for change in changes {
+    match change {
+      :add_column(heading) => for at, edit row in table {
+        row.push(if at > 0 { "13:00" } else if heading is :unnamed { "" } else { heading.name })
+      }
+      :swap_columns(a, b) => for edit row in table { row.swap(a % row.size, b % row.size) }
+      :add_blank_line(_, _) => {}
+    }
+  }
+
+  var lines = table.map(row => row.join(","))
+  for change in changes {
+    if change is :add_blank_line(at, width) {
+      lines.insert(1 + at % lines.size, " " + ",".repeat(width - 1))
+    }
+  }
+
+  expect parsed(lines.join("\n")).shifts == parsed(plain).shifts
+}
+
 fn refusal(text: Str, day: Str = "2027-03-01") -> Text {
   _ = parsed(text, day) catch BadSheet { reason } { return reason }
   "accepted"
