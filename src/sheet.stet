@@ -68,20 +68,29 @@ fn parse_shifts(name: Str, date: time.Date, text: Str, production: Production) -
     every shift in result { shift.sheet == name and shift.sheet_date == date }
   }
 
-  var reader = csv.named_reader(text, ',')
-  reader.rename_columns(names.key)
-  if columns.first_where(column => not reader.names.has(column)) is some(column) {
-    fail BadSheet { reason: "there is no {column} column" }
+  // `csv.named_reader` would refuse a sheet on which two columns that we ignore share a heading.
+  var reader = csv.reader(text, ',')
+  headings: List<Text> = if reader.next() {
+    reader.row.map(heading => names.key(heading))
+  } else {
+    []
+  }
+
+  for column in columns {
+    if not headings.has(column) { fail BadSheet { reason: "there is no {column} column" } }
+    if headings.count(heading => heading == column) > 1 {
+      fail BadSheet { reason: "there is more than one {column} column" }
+    }
   }
 
   spec table = csv.table_of(csv.without_bom(text, true), ',')
-  spec headings = table[0].map(heading => key_of(heading))
-  prove reader.names == headings
+  prove headings == table[0].map(heading => key_of(heading))
   spec var done = 1
   var shifts = List<Shift>()
   while reader.next() {
-    invariant reader.names == headings and reader.separator_byte() == ',' and not reader.is_exact()
+    invariant reader.separator_byte() == ',' and not reader.is_exact()
     invariant 1 <= done <= table.size and csv.table_of(reader.remaining(), ',') == table[done..]
+    invariant every shift in shifts { shift.sheet == name and shift.sheet_date == date }
     invariant are_read_from(
       shifts,
       table[1..done].filter(line => is_filled(line)),
@@ -95,7 +104,12 @@ fn parse_shifts(name: Str, date: time.Date, text: Str, production: Production) -
     prove table[1..done] == table[1..done - 1] + [table[done - 1]]
     prove is_filled(reader.row) == not reader.row.all(cell => cell.is_blank())
     if reader.row.all(cell => cell.is_blank()) { continue }
-    shift = parse_shift(name, date, reader, production) catch BadSheet { reason } {
+    shift = parse_shift(
+      name,
+      date,
+      Row { cells: reader.row, headings },
+      production,
+    ) catch BadSheet { reason } {
       fail BadSheet { reason: "line {reader.line}: {reason}" }
     }
 
@@ -105,8 +119,18 @@ fn parse_shifts(name: Str, date: time.Date, text: Str, production: Production) -
   shifts
 }
 
-fn parse_shift(name: Str, date: time.Date, row: csv.Reader, production: Production) -> Shift {
-  claim if succeeds { is_read_from(result, row.row, row.names, date, production) }
+// A line of a sheet, with the keys of the names in its header.
+data Row { cells: [Text], headings: [Text] }
+
+fn parse_shift(name: Str, date: time.Date, row: Row, production: Production) -> Shift {
+  claim if succeeds {
+    is_read_from(result, row.cells, row.headings, date, production)
+  }
+
+  // A comma that's missing or unquoted would put cells under the wrong headings.
+  if row.cells.size != row.headings.size {
+    fail BadSheet { reason: "it has a different number of cells than the header" }
+  }
 
   person = cell(row, "person")
   call = time_cell(row, "call")
@@ -133,16 +157,18 @@ fn parse_shift(name: Str, date: time.Date, row: csv.Reader, production: Producti
   }
 }
 
-fn cell(row: csv.Reader, column: Str) -> Text {
-  claim if succeeds { text_in(row.row, row.names, column) == result }
+fn cell(row: Row, column: Str) -> Text {
+  claim if succeeds { text_in(row.cells, row.headings, column) == result }
 
-  text = names.tidy(row.get(column) else panic("the header has been checked"))
+  at = row.headings.find_where(heading => heading == column)
+    else panic("the header has been checked")
+  text = names.tidy(row.cells[at])
   if text.is_empty() { fail BadSheet { reason: "the {column} is blank" } }
   text
 }
 
-fn time_cell(row: csv.Reader, column: Str) -> SheetMinute {
-  claim if succeeds { time_in(row.row, row.names, column) == result }
+fn time_cell(row: Row, column: Str) -> SheetMinute {
+  claim if succeeds { time_in(row.cells, row.headings, column) == result }
 
   text = cell(row, column)
   clock_time.parse(text)

@@ -71,7 +71,7 @@ fn refusal(text: Str, day: Str = "2027-03-01") -> Text {
 test refusal {
   ""                        => "there is no person column"
   "person,call,location\n"  => "there is no wrap column"
-  "person,call,Call,wrap\n" => "two columns have the same name, on line 1"
+  "person,call,Call,wrap\n" => "there is more than one call column"
 }
 
 fn refusal_of_line(line: Str) -> Text {
@@ -86,7 +86,8 @@ test refusal_of_line {
   "Ann,O/C,19:00,Stage"    => "line 3: the call is O/C, and not a time such as 19:30 or 7:30 PM"
   "Ann,7:00,7:00,Stage"    => "line 3: the wrap isn't after the call"
   "Ann,7:00,19:00,Moon"    => "line 3: Moon isn't in the travel table"
-  "Ann,7:00,19:00"         => "a row has a different number of cells than the header, on line 3"
+  "Ann,7:00,19:00"         => "line 3: it has a different number of cells than the header"
+  "Ann,7:00,19:00,Stage,4" => "line 3: it has a different number of cells than the header"
   "\"Ann,7:00,19:00,Stage" => "a quote isn't closed, on line 3"
 }
 
