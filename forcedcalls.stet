@@ -59,6 +59,11 @@ pub fn write_reports<E>(
     }
   }
 
+  // It's returned as it was built, so the claims about order and repeated calls hold of it too.
+  claim if succeeds {
+    any ledger.build(_, _, _) returned built { result == built }
+  }
+
   claim if succeeds {
     every day in result.days {
       every call in day.turnarounds {

@@ -52,7 +52,9 @@ pub fn Turnaround.verdict(self) -> Verdict {
       and @rest() is some(rest)
       and @required is some(required)
       and rest >= required)
-  claim if @missing_sheet is not none { result is not :first_call }
+  claim (result is :first_call)
+    == (not @is_repeat and @previous is none and @required is not none and @missing_sheet is none)
+  claim (result is :repeat) == @is_repeat
 
   // No penalty is for nothing, or for more than the whole turnaround.
   claim if result is :forced(short) { @required is some(required) and 0 < short <= required }
@@ -99,8 +101,8 @@ spec fn is_unaffected_by(
   }
 }
 
-// True if the call is measured from the right shift, and is only passed as fine if it still would
-// be however the unreadable sheets were corrected.
+// True if the call is measured from the right shift. If it's passed as fine, or is flagged with no
+// missing sheet named, its rest would be the same however the unreadable sheets were corrected.
 pub spec fn is_well_measured(
   turnaround: Turnaround,
   shifts: [Shift],
@@ -108,9 +110,10 @@ pub spec fn is_well_measured(
   production: Production,
 ) -> Bool {
   (turnaround.is_repeat or follows_last_return(turnaround, shifts))
-    and if turnaround.verdict() is :rested | :first_call {
-      every missing in unreadable { is_unaffected_by(turnaround, missing, production) }
-    }
+    and if turnaround.verdict() is :rested | :first_call
+        or (turnaround.verdict() is :forced(_) and turnaround.missing_sheet is none) {
+          every missing in unreadable { is_unaffected_by(turnaround, missing, production) }
+        }
 }
 
 // Returns a Turnaround for each shift, in order of call time.
