@@ -104,12 +104,8 @@ fn parse_shifts(name: Str, date: time.Date, text: Str, production: Production) -
     prove table[1..done] == table[1..done - 1] + [table[done - 1]]
     prove is_filled(reader.row) == not reader.row.all(cell => cell.is_blank())
     if reader.row.all(cell => cell.is_blank()) { continue }
-    shift = parse_shift(
-      name,
-      date,
-      Row { cells: reader.row, headings },
-      production,
-    ) catch BadSheet { reason } {
+    row = Row { cells: reader.row, headings }
+    shift = parse_shift(name, date, row, production) catch BadSheet { reason } {
       fail BadSheet { reason: "line {reader.line}: {reason}" }
     }
 
