@@ -101,6 +101,24 @@ test "a call after midnight is in its sheet's report, whether or not the next da
   ]
 }
 
+// The verdict and the rest at each call, if Bo is due 600 minutes.
+fn bo_calls() -> List<(Verdict, Int?)> {
+  calls_of(run_with_one_rule("Bo", 600)).map(call => (call.verdict(), call.rest()))
+}
+
+test "a night shoot's call at 12:30 AM is refused, and not put a day early" {
+  add_sheet("2027-03-01.csv", ["Bo,12:30 AM,6:00 AM,Stage"])
+  add_sheet("2027-03-02.csv", ["Bo,2:00 PM,10:00 PM,Stage"])
+  expect bo_calls() == [(:unchecked, none)]
+  expect saved_table("turnaround-2027-03-01.csv") is [row]
+    and row[1] == "UNREADABLE"
+    and row[10].contains("line 2")
+    and row[10].contains("24:30")
+
+  add_sheet("2027-03-01.csv", ["Bo,24:30,6:00 AM,Stage"])
+  expect bo_calls() == [(:first_call, none), (:forced(120), 480)]
+}
+
 test "a sheet that fails to parse is named in its day's report, and beside the calls after it" {
   add_sheet("2027-03-01.csv", ["Ann,7:00,19:00,Stage"])
   add_sheet("2027-03-02.csv", ["Ann,7:00,late,Stage"])
