@@ -63,6 +63,43 @@ test "a sheet says the same however it's laid out" (changes: List<Relayout>) {
   expect parsed(lines.join("\n")).shifts == parsed(plain).shifts
 }
 
+// In minutes since the sheet's day began. A night shoot can call someone as late as 2:59 AM.
+type RealCall = Int where 3 * 60 <= it < 27 * 60
+type RealLength = Int where 1 <= it < 1440
+
+// The ways that an office might write half past one in the night: 25:30, 01:30 or 1:30 AM.
+type TimeStyle = past_24 | twenty_four_hour | twelve_hour
+
+fn TimeStyle.write(self, minute: Int) -> Text {
+  moment = Moment.from_seconds(minute * 60)
+  match self {
+    :past_24 => "{minute / 60}:{(minute % 60).zero_pad(2)}"
+    :twenty_four_hour => zone.format("%H:%M", moment)
+    :twelve_hour => zone.format("%I:%M %p", moment)
+  }
+}
+
+// The call and the wrap that are read, in minutes since the sheet's day began, or none if refused.
+fn times_read(call: Str, wrap: Str) -> (Int, Int)? {
+  found = parsed("person,call,wrap,location\nBo,{call},{wrap},Stage") catch _ { return none }
+  midnight = date("2027-03-01").start_of_day().seconds() / 60 + 8 * 60
+  (found.shifts[0].call.utc_minute - midnight, found.shifts[0].wrap.utc_minute - midnight)
+}
+
+test "however a shift is written, it's read as it was worked or else refused" (
+  call: RealCall,
+  length: RealLength,
+) {
+  wrap = min(call + length, 2879)
+  expect times_read(TimeStyle.past_24.write(call), TimeStyle.past_24.write(wrap)) == (call, wrap)
+  for call_style in TimeStyle.all {
+    for wrap_style in TimeStyle.all {
+      found = times_read(call_style.write(call), wrap_style.write(wrap))
+      expect found is none or found == (call, wrap)
+    }
+  }
+}
+
 fn refusal(text: Str, day: Str = "2027-03-01") -> Text {
   _ = parsed(text, day) catch BadSheet { reason } { return reason }
   "accepted"

@@ -62,10 +62,14 @@ spec fn is_read_from(
     and production.travel.minutes_from(shift.location) == shift.travel
     and time_in(line, headings, "call") is some(call)
     and time_in(line, headings, "wrap") is some(written)
+    and is_on_one_night(call)
     and clock_time.wrap_after(call, written) is some(wrap)
     and clock_time.locate(:call, date, call, production.clocks) == shift.call
     and clock_time.locate(:wrap, date, wrap, production.clocks) == shift.wrap
 }
+
+// A sheet's night runs to 26:59, so a call must not also read as a time in that night.
+spec fn is_on_one_night(call: Int) -> Bool { call + 24 * 60 > 26 * 60 + 59 }
 
 spec fn text_in(line: [List<u8>], headings: [List<u8>], column: Str) -> Text? {
   cell = try line.get(try headings.find_where(heading => heading == column))
