@@ -3,7 +3,6 @@
 ## Open questions
 - **Is a call before the person is back forced if their required turnaround is 0?** SPEC.md calls it wholly forced, but also flags a call only when its rest is below what's required. It isn't flagged: the rest is 0, and so is the shortfall.
 - **Is the second half of a split day a forced call?** SPEC.md measures to "the next call" and has no exception, so it is, if the gap is short. So is the later of two calls that differ by a few minutes, as when a revised sheet is kept beside the original: it's wholly forced. The alternative is to treat shifts that overlap on one date as one.
-- **Which day is a call at 00:30 on a night shoot's sheet?** It's taken as the early morning of the sheet's own date. A call after the following midnight has to be written as 24:30. If it's written as 00:30, the next rest comes out a day too long and is passed. The alternative is an hour, such as 04:00, before which a call belongs to the night that follows.
 - **Is a wrap of 11:00 after a call of 7:00 AM in the morning?** It's taken so, since a time with no AM or PM is on the 24-hour clock. If 11 PM was meant, the next rest comes out 12 hours too long and is passed. The alternative is to refuse a line that mixes the two forms.
 - **Should a name that the lookup doesn't know put other people's calls in doubt?** It doesn't. If Ann is misspelled as Anne on one sheet, that line is UNCHECKED, but Ann's next call is measured from an older wrap and can be passed. The alternative is to treat the line like an unreadable sheet, so that one unknown extra leaves the whole crew UNCHECKED.
 - **How far from base could a location on an unreadable sheet be?** No farther than the farthest in the travel table, or one bad sheet would put every later call in doubt. So if correcting a sheet adds a farther location to the table, a call that was ok can turn out forced.
@@ -15,6 +14,7 @@
 3. Overnight shoots, wraps after midnight, days off and clock changes don't make my rest look longer or shorter than it was.
 4. A sheet that can't be read is named in the report, and no call that depends on it is passed as fine.
 5. Nothing is written outside the report folder.
+6. No call is passed as fine on the strength of a time that's refused because it could mean two things.
 
 ## Other rules
 - If a person's shifts overlap, their rest begins when they're back from all of them.

@@ -78,7 +78,7 @@ fn second_call(first_day: Str, first: Str, second_day: Str, second: Str) -> (Int
 test "rest is measured across midnight, days off and clock changes" {
   expect second_call("2027-03-01", "18:00,6:00,Ranch", "2027-03-02", "16:00") == (555, :forced(45))
   expect second_call("2027-03-01", "9:00,0:30,Stage", "2027-03-02", "10:30") == (600, :rested)
-  expect second_call("2027-03-01", "9:00,23:30,Ranch", "2027-03-02", "0:05") == (0, :forced(600))
+  expect second_call("2027-03-01", "9:00,23:30,Ranch", "2027-03-01", "24:05") == (0, :forced(600))
   expect second_call("2027-03-01", "24:30,5:00,Stage", "2027-03-02", "14:00") == (540, :forced(60))
   expect second_call("2027-03-05", "18:00,6:00,Stage", "2027-03-08", "7:00") == (2940, :rested)
   expect second_call("2027-12-31", "9:00,22:00,Stage", "2028-01-01", "7:00") == (540, :forced(60))
@@ -90,13 +90,13 @@ test "rest is measured across midnight, days off and clock changes" {
 
 test "a call after midnight is in its sheet's report, whether or not the next day has a sheet" {
   add_sheet("2027-03-01.csv", ["Ann,24:30,5:00,Stage"])
-  add_sheet("2027-03-02.csv", ["Ann,47:00,47:30,Stage", "Bo,0:15,9:00,Stage"])
+  add_sheet("2027-03-02.csv", ["Ann,47:00,47:30,Stage", "Bo,3:15,9:00,Stage"])
 
   expect run().days.map(day => day.turnarounds.map(call => call.shift.person))
     == [["Ann"], ["Bo", "Ann"]]
   expect rows("2027-03-01") == ["Ann,first call,,,600,2027-03-02 00:30,,,,2027-03-01.csv,"]
   expect rows("2027-03-02") == [
-    "Bo,first call,,,720,2027-03-02 00:15,,,,2027-03-02.csv,",
+    "Bo,first call,,,720,2027-03-02 03:15,,,,2027-03-02.csv,",
     "Ann,ok,,2520,600,2027-03-03 23:00,2027-03-02 05:00,Stage,0,2027-03-02.csv,",
   ]
 }
@@ -159,7 +159,12 @@ test "a call is in doubt if clocks that skip midnight could put the next day's c
 
   add_sheet("2027-03-14.csv", ["Ann,0:15,9:00,Stage"])
   _ = run(havana)
-  expect rows("2027-03-13")[0].starts_with("Ann,FORCED,600,")
+  expect rows("2027-03-13")[0].starts_with("Ann,UNCHECKED,")
+
+  add_sheet("2027-03-13.csv", ["Ann,23:30,23:45,Stage", "Ann,24:15,9:00,Stage"])
+  add_sheet("2027-03-14.csv", [])
+  _ = run(havana)
+  expect rows("2027-03-13")[1].starts_with("Ann,FORCED,600,0,600,2027-03-13 23:30,")
 }
 
 test "a sheet with no date is named in every day's report" {
@@ -198,8 +203,8 @@ test "a call that's listed twice is judged by the spelling that the lookup knows
 }
 
 test "a call that's on two days' sheets is judged by the longer turnaround" {
-  add_sheet("2027-03-01.csv", ["Ann,6:00,14:00,Stage", "Ann,25:00,9:00,Stage"])
-  add_sheet("2027-03-02.csv", ["Ann,1:00,9:00,Stage"])
+  add_sheet("2027-03-01.csv", ["Ann,6:00,16:00,Stage", "Ann,27:00,9:00,Stage"])
+  add_sheet("2027-03-02.csv", ["Ann,3:00,9:00,Stage"])
   found = write_reports(
     grants.readable("sheets"),
     grants.writable("reports"),
@@ -338,6 +343,16 @@ fn Line.call(self) -> Int { @day * 1440 + @start * 15 }
 
 fn Line.wrap(self) -> Int { min(@call() + @length, @day * 1440 + 2879) }
 
+// A call from 0:00 to 2:59 makes its sheet unreadable.
+fn Line.is_refused(self) -> Bool { @start * 15 <= 2 * 60 + 59 }
+
+// Rewrites a refused call from 24:00 on, as one in the night after its sheet's date, or else in the
+// night before. The shoot's first day has no sheet before it.
+fn Line.mended(self, is_night_after: Bool) -> Line {
+  if not @is_refused() { return self }
+  Line { ..self, start: @start + 96, day: if is_night_after { @day } else { max(@day - 1, 0) } }
+}
+
 const clock_change = 2 * 1440 + 120
 
 // These two are in real minutes. In the odd hour, a call is taken early and a wrap late.
@@ -439,9 +454,20 @@ test "the saved reports agree with a plain model" (
   lines: List<Line>,
   torn: TornSheets,
 ) {
-  add_shoot(season, lines, torn)
+  expect_model_reports(season, lines, torn)
+
+  // One refused call loses its whole sheet, so most busy shoots need this to be measured at all.
+  if lines.any(line => line.is_refused()) {
+    io.remove_tree("reports")
+    expect_model_reports(season, lines.map(line => line.mended(true)), torn)
+  }
+}
+
+fn expect_model_reports(season: Season, lines: [Line], spoiled: [ShootDay?]) {
+  add_shoot(season, lines, spoiled)
   _ = run()
 
+  torn = spoiled + lines.filter(line => line.is_refused()).map(line => some(line.day))
   summary = saved_table("summary.csv")
   days = [0, 1, 2, 3].filter(day => has_sheet(day, lines, torn))
   expect io.list_names("reports").size == days.size + 1
@@ -466,14 +492,22 @@ test "the saved reports agree with a plain model" (
 
 fn calls_of(found: Ledger) -> List<Turnaround> { found.days.flat_map(day => day.turnarounds) }
 
+fn passed_calls(found: Ledger) -> List<Turnaround> {
+  calls_of(found).filter(call => call.verdict() is :rested | :first_call)
+}
+
 test "correcting a sheet changes no call that was passed as fine" (
   season: Season,
   lines: List<Line>,
   torn: ShootDay,
+  is_night_after: Bool,
 ) {
-  add_shoot(season, lines, [torn])
-  passed = calls_of(run()).filter(call => call.verdict() is :rested | :first_call)
+  mended = lines.map(line => line.mended(is_night_after))
   add_shoot(season, lines, [])
+  var passed = passed_calls(run())
+  add_shoot(season, mended, [torn])
+  passed.append(passed_calls(run()))
+  add_shoot(season, mended, [])
   judged = calls_of(run()).filter(call => not call.is_repeat)
 
   expect passed.all(before => judged.any(after => {

@@ -36,6 +36,14 @@ fn parse_hours_and_minutes(text: Str) -> SheetMinute? {
   Int(hour) * 60 + Int(minute)
 }
 
+// A call before 3:00 could be early on its sheet's date, or late in the night that follows.
+pub fn is_in_small_hours(minute: SheetMinute) -> Bool { minute < 3 * 60 }
+
+// Writes a time as the sheet for the day before would have it, so that 0:30 is 24:30.
+pub fn text_on_day_before(minute: SheetMinute) -> Text {
+  "{24 + minute / 60}:{(minute % 60).zero_pad(2)}"
+}
+
 // A wrap that's written as earlier than its call is after midnight. Returns none if even that
 // doesn't put it after the call, or if the two are equal, which could mean no work or a whole day.
 pub fn wrap_after(call: SheetMinute, written: SheetMinute) -> SheetMinute? {

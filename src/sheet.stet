@@ -130,6 +130,13 @@ fn parse_shift(name: Str, date: time.Date, row: Row, production: Production) -> 
 
   person = cell(row, "person")
   call = time_cell(row, "call")
+  if clock_time.is_in_small_hours(call) {
+    fail BadSheet {
+      reason: "the call is {cell(row, "call")}, which could be on either of two nights, so write it "
+        + "as {clock_time.text_on_day_before(call)} on the sheet for the evening before it",
+    }
+  }
+
   wrap = clock_time.wrap_after(call, time_cell(row, "wrap"))
     else fail BadSheet { reason: "the wrap isn't after the call" }
   location = cell(row, "location")

@@ -128,6 +128,32 @@ test refusal_of_line {
   "\"Ann,7:00,19:00,Stage" => "a quote isn't closed, on line 3"
 }
 
+fn refusal_of_times(call: Str, wrap: Str) -> Text { refusal_of_line("Bo,{call},{wrap},Stage") }
+
+test "a call before 3:00 is refused, and the reason says how to write it" {
+  (call, mended) = each(
+    ("0:00", "24:00"),
+    ("12:00 AM", "24:00"),
+    ("1:05:00", "25:05"),
+    ("02:59", "26:59"),
+    ("2:59 AM", "26:59"),
+  )
+
+  expect refusal_of_times(call, "14:00")
+    == "line 3: the call is {call}, which could be on either of two nights, so write it as "
+      + "{mended} on the sheet for the evening before it"
+}
+
+test "a call from 3:00 on is read, and so is a wrap before 3:00" {
+  expect times_read("3:00", "14:00") == (180, 840)
+  expect times_read("3:00 AM", "14:00") == (180, 840)
+  expect times_read("12:00 PM", "14:00") == (720, 840)
+  expect times_read("24:00", "14:00") == (1440, 2280)
+  expect times_read("26:59", "14:00") == (1619, 2280)
+  expect times_read("14:00", "0:00") == (840, 1440)
+  expect times_read("2:00 PM", "2:59 AM") == (840, 1619)
+}
+
 expect refusal("person,call,wrap,location\nAnn,18:00,6:00,Stage", "9999-12-31")
   == "line 2: the shift ends after the year 9999"
 
