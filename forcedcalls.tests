@@ -119,6 +119,19 @@ test "a night shoot's call at 12:30 AM is refused, and not put a day early" {
   expect bo_calls() == [(:first_call, none), (:forced(120), 480)]
 }
 
+test "a wrap that's missing its PM is refused, and not read as the morning" {
+  add_sheet("2027-03-01.csv", ["Bo,7:00 AM,11:00,Stage"])
+  add_sheet("2027-03-02.csv", ["Bo,7:00 AM,5:00 PM,Stage"])
+  expect bo_calls() == [(:unchecked, none)]
+  expect saved_table("turnaround-2027-03-01.csv") is [row]
+    and row[1] == "UNREADABLE"
+    and row[10].contains("line 2")
+    and row[10].contains("11:00")
+
+  add_sheet("2027-03-01.csv", ["Bo,7:00 AM,{each("11:00 PM", "23:00")},Stage"])
+  expect bo_calls() == [(:first_call, none), (:forced(120), 480)]
+}
+
 test "a sheet that fails to parse is named in its day's report, and beside the calls after it" {
   add_sheet("2027-03-01.csv", ["Ann,7:00,19:00,Stage"])
   add_sheet("2027-03-02.csv", ["Ann,7:00,late,Stage"])
