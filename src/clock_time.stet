@@ -20,6 +20,11 @@ pub fn parse(text: Str) -> SheetMinute? {
   parse_hours_and_minutes(lower)
 }
 
+pub fn has_am_or_pm(text: Str) -> Bool {
+  ending = text.last_bytes(2)
+  ending.equals_no_case_ascii("am") or ending.equals_no_case_ascii("pm")
+}
+
 // Returns the minutes since 12:00.
 fn parse_twelve_hour(text: Str) -> Int? {
   minute = try parse_hours_and_minutes(text)

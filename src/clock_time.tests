@@ -36,6 +36,14 @@ test "every time on either clock reads back" {
   }
 }
 
+test has_am_or_pm {
+  "7:30 AM"    => true
+  "12:59am"    => true
+  "7:30:00 pM" => true
+  "7:30"       => false
+  "19:30:00"   => false
+}
+
 test wrap_after {
   420, 1140  => 1140
   1080, 360  => 1800

@@ -100,6 +100,16 @@ test "however a shift is written, it's read as it was worked or else refused" (
   }
 }
 
+test "leaving the AM or PM off one of a line's times gets it refused, whatever the shift" (
+  call: RealCall,
+  length: RealLength,
+) {
+  (called, wrapped) =
+    (TimeStyle.twelve_hour.write(call), TimeStyle.twelve_hour.write(call + length))
+  expect times_read(called.cut(' ').0, wrapped) is none
+  expect times_read(called, wrapped.cut(' ').0) is none
+}
+
 fn refusal(text: Str, day: Str = "2027-03-01") -> Text {
   _ = parsed(text, day) catch BadSheet { reason } { return reason }
   "accepted"

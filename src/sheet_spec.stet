@@ -63,6 +63,8 @@ spec fn is_read_from(
     and time_in(line, headings, "call") is some(call)
     and time_in(line, headings, "wrap") is some(written)
     and is_on_one_night(call)
+    and is_on_one_clock(call, line, headings, "call", "wrap")
+    and is_on_one_clock(written, line, headings, "wrap", "call")
     and clock_time.wrap_after(call, written) is some(wrap)
     and clock_time.locate(:call, date, call, production.clocks) == shift.call
     and clock_time.locate(:wrap, date, wrap, production.clocks) == shift.wrap
@@ -70,6 +72,24 @@ spec fn is_read_from(
 
 // A sheet's night runs to 26:59, so a call must not also read as a time in that night.
 spec fn is_on_one_night(call: Int) -> Bool { call + 24 * 60 > 26 * 60 + 59 }
+
+// Beside a time with AM or PM, one without it has to be a time that no 12-hour clock shows.
+spec fn is_on_one_clock(
+  minute: Int,
+  line: [List<u8>],
+  headings: [List<u8>],
+  column: Str,
+  other: Str,
+) -> Bool {
+  says_am_or_pm(line, headings, column)
+    or not says_am_or_pm(line, headings, other)
+    or minute / 60 == 0
+    or minute / 60 > 12
+}
+
+spec fn says_am_or_pm(line: [List<u8>], headings: [List<u8>], column: Str) -> Bool {
+  text_in(line, headings, column) is some(text) and clock_time.has_am_or_pm(text)
+}
 
 spec fn text_in(line: [List<u8>], headings: [List<u8>], column: Str) -> Text? {
   cell = try line.get(try headings.find_where(heading => heading == column))
