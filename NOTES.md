@@ -3,7 +3,6 @@
 ## Open questions
 - **Is a call before the person is back forced if their required turnaround is 0?** SPEC.md calls it wholly forced, but also flags a call only when its rest is below what's required. It isn't flagged: the rest is 0, and so is the shortfall.
 - **Is the second half of a split day a forced call?** SPEC.md measures to "the next call" and has no exception, so it is, if the gap is short. So is the later of two calls that differ by a few minutes, as when a revised sheet is kept beside the original: it's wholly forced. The alternative is to treat shifts that overlap on one date as one.
-- **Is a wrap of 11:00 after a call of 7:00 AM in the morning?** It's taken so, since a time with no AM or PM is on the 24-hour clock. If 11 PM was meant, the next rest comes out 12 hours too long and is passed. The alternative is to refuse a line that mixes the two forms.
 - **Should a name that the lookup doesn't know put other people's calls in doubt?** It doesn't. If Ann is misspelled as Anne on one sheet, that line is UNCHECKED, but Ann's next call is measured from an older wrap and can be passed. The alternative is to treat the line like an unreadable sheet, so that one unknown extra leaves the whole crew UNCHECKED.
 - **How far from base could a location on an unreadable sheet be?** No farther than the farthest in the travel table, or one bad sheet would put every later call in doubt. So if correcting a sheet adds a farther location to the table, a call that was ok can turn out forced.
 - **Should a run that fails while saving withdraw the last run's reports?** It doesn't. The caller gets the error, but the old summary stays and looks complete, beside a mix of old and new reports. The alternative is to remove the summary first, so that a folder without one is known to be unfinished.
@@ -19,6 +18,7 @@
 ## Other rules
 - If a person's shifts overlap, their rest begins when they're back from all of them.
 - A wrap that's equal to its call makes the sheet unreadable, since it could mean no work or 24 hours. A blank wrap does too.
+- A line that has both a call before 3:00 and a missing AM or PM is refused for its call.
 - A time that the clocks skip or repeat is read in the crew's favor: the earlier instant for a call, and the later for a wrap.
 - All the sheets are in one time zone, wherever their locations are.
 - An unreadable sheet puts a call in doubt if it's dated from the person's previous sheet to the day of the call, or on any day up to a first call. So does any other that could hold an earlier call with a later return, counting a wrap as late as 47:59 and the longest travel in the table. One with no date puts every call in doubt, and is named in every day's report.

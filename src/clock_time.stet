@@ -25,10 +25,13 @@ pub fn has_am_or_pm(text: Str) -> Bool {
   ending.equals_no_case_ascii("am") or ending.equals_no_case_ascii("pm")
 }
 
+// True from 1:00 to 12:59, which a 12-hour clock shows twice a day.
+pub fn is_on_twelve_hour_clock(minute: SheetMinute) -> Bool { 60 <= minute < 13 * 60 }
+
 // Returns the minutes since 12:00.
 fn parse_twelve_hour(text: Str) -> Int? {
   minute = try parse_hours_and_minutes(text)
-  if 60 <= minute < 13 * 60 { minute % (12 * 60) } else { none }
+  if is_on_twelve_hour_clock(minute) { minute % (12 * 60) } else { none }
 }
 
 fn parse_hours_and_minutes(text: Str) -> SheetMinute? {

@@ -130,21 +130,18 @@ fn parse_shift(name: Str, date: time.Date, row: Row, production: Production) -> 
 
   person = cell(row, "person")
   call = time_cell(row, "call")
-  if clock_time.is_in_small_hours(call) {
-    fail BadSheet {
-      reason: "the call is {cell(row, "call")}, which could be on either of two nights, so write it "
-        + "as {clock_time.text_on_day_before(call)} on the sheet for the evening before it",
-    }
-  }
-
-  wrap = clock_time.wrap_after(call, time_cell(row, "wrap"))
+  check_night(call)
+  written_wrap = time_cell(row, "wrap")
+  check_am_or_pm(call, written_wrap)
+  check_am_or_pm(written_wrap, call)
+  wrap = clock_time.wrap_after(call.minute, written_wrap.minute)
     else fail BadSheet { reason: "the wrap isn't after the call" }
   location = cell(row, "location")
   travel = production.travel.minutes_from(location)
     else fail BadSheet { reason: "{location} isn't in the travel table" }
 
   (some(called), some(wrapped)) = (
-    clock_time.locate(:call, date, call, production.clocks),
+    clock_time.locate(:call, date, call.minute, production.clocks),
     clock_time.locate(:wrap, date, wrap, production.clocks),
   ) else fail BadSheet { reason: "the shift ends after the year 9999" }
 
@@ -170,10 +167,37 @@ fn cell(row: Row, column: Str) -> Text {
   text
 }
 
-fn time_cell(row: Row, column: Str) -> SheetMinute {
-  claim if succeeds { time_in(row.cells, row.headings, column) == result }
+data TimeCell { column: Str, text: Text, minute: SheetMinute }
+
+fn time_cell(row: Row, column: Str) -> TimeCell {
+  claim if succeeds { text_in(row.cells, row.headings, column) == result.text }
+  claim if succeeds { time_in(row.cells, row.headings, column) == result.minute }
 
   text = cell(row, column)
-  clock_time.parse(text)
+  minute = clock_time.parse(text)
     else fail BadSheet { reason: "the {column} is {text}, and not a time such as 19:30 or 7:30 PM" }
+  TimeCell { column, text, minute }
+}
+
+// If the call were put on the wrong night, the next rest would be out by a day.
+fn check_night(call: TimeCell) {
+  if clock_time.is_in_small_hours(call.minute) {
+    mended = clock_time.text_on_day_before(call.minute)
+    fail BadSheet {
+      reason: "the call is {call.text}, which could be on either of two nights, "
+        + "so write it as {mended} on the sheet for the evening before it",
+    }
+  }
+}
+
+// Beside 7:00 AM, a plain 11:00 could be on the 24-hour clock, or be missing its PM.
+fn check_am_or_pm(checked: TimeCell, other: TimeCell) {
+  if clock_time.has_am_or_pm(other.text)
+      and not clock_time.has_am_or_pm(checked.text)
+      and clock_time.is_on_twelve_hour_clock(checked.minute) {
+    fail BadSheet {
+      reason: "the {checked.column} is {checked.text}, which needs AM or PM "
+        + "since the {other.column} has one",
+    }
+  }
 }

@@ -164,6 +164,24 @@ test "a call from 3:00 on is read, and so is a wrap before 3:00" {
   expect times_read("2:00 PM", "2:59 AM") == (840, 1619)
 }
 
+test refusal_of_times {
+  "7:00", "4:00 AM"    => "line 3: the call is 7:00, which needs AM or PM since the wrap has one"
+  "6:00 PM", "04:30"   => "line 3: the wrap is 04:30, which needs AM or PM since the call has one"
+  "6:00 PM", "1:00:00" => "line 3: the wrap is 1:00:00, which needs AM or PM since the call has one"
+  "7:00 AM", "12:59"   => "line 3: the wrap is 12:59, which needs AM or PM since the call has one"
+  "7:00am", "7:00"     => "line 3: the wrap is 7:00, which needs AM or PM since the call has one"
+}
+
+// This line breaks both rules.
+expect refusal_of_times("1:30", "6:00 AM").contains("write it as 25:30 ")
+
+test "times that have one meaning are read, whatever clock the other lines use" {
+  times = ["7:00 AM,13:00", "6:00 PM,0:59", "24:30,6:00 AM", "18:00,2:00 AM", "7:00,11:00"]
+  text = "person,call,wrap,location\n" + times.map(pair => "Bo,{pair},Stage").join("\n")
+  expect parsed(text).shifts.map(shift => shift.wrap.utc_minute - shift.call.utc_minute)
+    == [360, 419, 330, 480, 240]
+}
+
 expect refusal("person,call,wrap,location\nAnn,18:00,6:00,Stage", "9999-12-31")
   == "line 2: the shift ends after the year 9999"
 
