@@ -564,3 +564,66 @@ test "a link in the report folder can't lead a report out of it" {
   expect run() fails io.Error { reason: :denied, .. }
   expect io.read_text("payroll.csv") == "untouched"
 }
+
+// Runs three days with no forced call, and then corrects a wrap so that the second day has one.
+fn run_and_correct_a_wrap() {
+  for day in 1..=3 { add_sheet("2027-03-0{day}.csv", ["Bo,7:00,19:00,Stage"]) }
+  _ = run_with_one_rule("Bo", 600)
+  add_sheet("2027-03-01.csv", ["Bo,7:00,23:00,Stage"])
+}
+
+fn put_folder_in_place_of(name: Str) {
+  io.remove("reports/{name}")
+  io.make_folders("reports/{name}")
+}
+
+// The names and contents of those files in the report folder whose names begin with `prefix`.
+fn saved_files(prefix: Str = "") -> List<(Text, List<u8>)> {
+  Fs.files
+    .filter_map((path, bytes) => {
+      name = try path.strip_prefix("reports/")
+      if name.starts_with(prefix) { some((Text(name), copy bytes)) } else { none }
+    })
+    .sorted()
+}
+
+const unfinished_summary = "\u{feff}file,status,calls,forced,unchecked,repeats,note\r\n"
+  + "summary.csv,UNFINISHED,,,,,the last run didn't finish\r\n"
+
+test "a run that can't save a day's report leaves a summary that says it didn't finish" {
+  run_and_correct_a_wrap()
+  put_folder_in_place_of("turnaround-2027-03-03.csv")
+  expect run_with_one_rule("Bo", 600) fails io.Error { .. }
+  expect Fs.files.get("reports/summary.csv")?.utf8_lossy() == unfinished_summary
+
+  io.remove_tree("reports/turnaround-2027-03-03.csv")
+  _ = run_with_one_rule("Bo", 600)
+  expect saved_lines("summary.csv")[1..] == [
+    "turnaround-2027-03-01.csv,written,1,0,0,0,",
+    "turnaround-2027-03-02.csv,written,1,1,0,0,",
+    "turnaround-2027-03-03.csv,written,1,0,0,0,",
+  ]
+}
+
+test "a run that can't save the summary changes no report" {
+  run_and_correct_a_wrap()
+  put_folder_in_place_of("summary.csv")
+  before = saved_files()
+  expect before.size == 3
+  expect run_with_one_rule("Bo", 600) fails io.Error { .. }
+  expect saved_files() == before
+}
+
+test "a run whose lookup fails leaves the last run's reports and summary" {
+  run_and_correct_a_wrap()
+  before = saved_files()
+  expect before.size == 4
+  expect write_reports(
+    grants.readable("sheets"),
+    grants.writable("reports"),
+    travel_table(),
+    los_angeles(),
+    (_, when) => if when.day == 3 { fail RulesAreDown {} } else { 600 },
+  ) fails RulesAreDown {}
+  expect saved_files() == before
+}
