@@ -74,13 +74,7 @@ pub fn write_reports<E>(
   }
 
   // Each day that's returned has had its report saved.
-  claim if succeeds {
-    every day in result.days {
-      any grants.Writable.save(_, name, saved) returned _ {
-        name == report.day_name(day.date) and report.is_day_report(saved, day, result.unreadable)
-      }
-    }
-  }
+  claim if succeeds { has_saved_days(result) }
 
   // So has the summary of what's returned.
   claim if succeeds {
@@ -88,6 +82,28 @@ pub fn write_reports<E>(
       name == report.summary_name and report.is_summary(saved, result)
     }
   }
+
+  // A day's report only changes while the summary says UNFINISHED.
+  claim before grants.Writable.save(_, name, _) {
+    if name != report.summary_name {
+      (any grants.Writable.save(_, earlier, _) returned _ { earlier == report.summary_name })
+        and every grants.Writable.save(_, earlier, saved) returned _ {
+          earlier != report.summary_name or report.is_unfinished_summary(saved)
+        }
+    }
+  }
+
+  // Any other summary is this run's, and every report that it counts has been saved by this run.
+  claim before grants.Writable.save(_, name, saved) {
+    if name == report.summary_name and not report.is_unfinished_summary(saved) {
+      any ledger.build(_, _, _) returned built {
+        report.is_summary(saved, built) and has_saved_days(built)
+      }
+    }
+  }
+
+  // A save that fails may still have changed its file, so none follows it.
+  claim before grants.Writable.save(_, _, _) { grants.Writable.save never failed _ }
 
   // No report is saved over another from the same run.
   claim before grants.Writable.save(_, name, _) {
@@ -109,4 +125,12 @@ pub fn write_reports<E>(
 
   reports.save(report.summary_name, report.summary_text(found, reports.readable.list_names(".")))
   found
+}
+
+spec fn has_saved_days(found: Ledger) -> Bool {
+  every day in found.days {
+    any grants.Writable.save(_, name, saved) returned _ {
+      name == report.day_name(day.date) and report.is_day_report(saved, day, found.unreadable)
+    }
+  }
 }

@@ -627,3 +627,45 @@ test "a run whose lookup fails leaves the last run's reports and summary" {
   ) fails RulesAreDown {}
   expect saved_files() == before
 }
+
+// The summary and the days' reports, without any temporary file that a stopped save has left.
+fn saved_reports() -> List<(Text, List<u8>)> { saved_files("summary") + saved_files("turnaround") }
+
+// Leaves the first run's reports beside the corrected sheets. Returns what that run saved, and what
+// a whole run would save now.
+fn old_and_new_reports() -> List<List<(Text, List<u8>)>> {
+  run_and_correct_a_wrap()
+  _ = run_with_one_rule("Bo", 600)
+  new = saved_reports()
+  run_and_correct_a_wrap()
+  [saved_reports(), new]
+}
+
+fn is_whole_or_says_not(whole_runs: [List<(Text, List<u8>)>]) -> Bool {
+  Fs.files.get("reports/summary.csv")?.utf8_lossy() == unfinished_summary
+    or whole_runs.has(saved_reports())
+}
+
+test "through crashes and disk faults, the reports are one run's or the summary says UNFINISHED" {
+  whole_runs = old_and_new_reports()
+  always(
+    () => is_whole_or_says_not(whole_runs),
+    () => {
+      simulate(() => sim.with_crashes(() => {
+        _ = run_with_one_rule("Bo", 600) catch _ {}
+      }))
+    },
+  )
+}
+
+test "wherever the power fails, the reports are one run's or the summary says UNFINISHED" {
+  whole_runs = old_and_new_reports()
+  start = Disk.changes_tried
+  run_and_correct_a_wrap()
+  changes_in_a_run = Disk.changes_tried - start
+
+  Disk.power_loss_after = each(0..=changes_in_a_run)
+  _ = run_with_one_rule("Bo", 600) catch _ {}
+  Disk.restart(each(0..4))
+  expect is_whole_or_says_not(whole_runs)
+}

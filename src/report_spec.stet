@@ -61,6 +61,15 @@ spec fn shows_number(cell: Str, number: Int?) -> Bool {
   if number is some(value) { cell == signed_decimal(value) } else { cell == "" }
 }
 
+// True if the text is a summary that only says that the run didn't finish.
+pub spec fn is_unfinished_summary(text: [u8]) -> Bool {
+  opaque
+  reads_as(text, [
+    ["file", "status", "calls", "forced", "unchecked", "repeats", "note"],
+    ["summary.csv", "UNFINISHED", "", "", "", "", "the last run didn't finish"],
+  ])
+}
+
 // True if the text names every unreadable sheet, and then counts each day's calls.
 pub spec fn is_summary(text: [u8], found: Ledger) -> Bool {
   opaque
