@@ -28,6 +28,7 @@ pub type Verdict = turnaround.Verdict
 
 // Reads the call sheets in `sheets`, saves a report for each day and a summary in `reports`, and
 // returns what they say. A sheet that can't be read doesn't fail the call, so look at `unreadable`.
+// The summary says UNFINISHED from before the first day's report is saved until after the last.
 //
 // - `clocks` is the time zone that the sheets are written in.
 // - `required_turnaround` gets a name as a sheet spells it, less any extra spaces, and that sheet's
@@ -105,9 +106,11 @@ pub fn write_reports<E>(
   // A save that fails may still have changed its file, so none follows it.
   claim before grants.Writable.save(_, _, _) { grants.Writable.save never failed _ }
 
-  // No report is saved over another from the same run.
+  // A run saves over nothing of its own but the UNFINISHED summary.
   claim before grants.Writable.save(_, name, _) {
-    every grants.Writable.save(_, earlier, _) returned _ { earlier != name }
+    every grants.Writable.save(_, earlier, saved) returned _ {
+      earlier != name or (name == report.summary_name and report.is_unfinished_summary(saved))
+    }
   }
 
   production = sheet.Production { travel: travel_table, clocks }
@@ -115,9 +118,11 @@ pub fn write_reports<E>(
   found = ledger.build(contents, production, required_turnaround)
 
   reports.make_folders(".")
+  reports.save(report.summary_name, report.unfinished_summary_text())
   for at, day in found.days {
-    invariant every grants.Writable.save(_, name, _) returned _ {
-      any i in 0..at { name == report.day_name(found.days[i].date) }
+    invariant every grants.Writable.save(_, name, saved) returned _ {
+      (name == report.summary_name and report.is_unfinished_summary(saved))
+        or any i in 0..at { name == report.day_name(found.days[i].date) }
     }
 
     reports.save(report.day_name(day.date), report.day_text(day, found.unreadable))

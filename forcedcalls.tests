@@ -628,44 +628,57 @@ test "a run whose lookup fails leaves the last run's reports and summary" {
   expect saved_files() == before
 }
 
-// The summary and the days' reports, without any temporary file that a stopped save has left.
-fn saved_reports() -> List<(Text, List<u8>)> { saved_files("summary") + saved_files("turnaround") }
-
-// Leaves the first run's reports beside the corrected sheets. Returns what that run saved, and what
-// a whole run would save now.
-fn old_and_new_reports() -> List<List<(Text, List<u8>)>> {
-  run_and_correct_a_wrap()
-  _ = run_with_one_rule("Bo", 600)
-  new = saved_reports()
-  run_and_correct_a_wrap()
-  [saved_reports(), new]
+// The rows of the summary and the days' reports, less the reason that a sheet couldn't be read.
+// A stopped save may leave a temporary file too.
+fn saved_reports() -> List<Text> {
+  (saved_files("summary") + saved_files("turnaround")).flat_map(((name, bytes)) => {
+    csv.rows(bytes.utf8_lossy(), ',').map(row => {
+      "{name}: {if row.has("UNREADABLE") { row[..row.size - 1] } else { row[..] }}"
+    })
+  })
 }
 
-fn is_whole_or_says_not(whole_runs: [List<(Text, List<u8>)>]) -> Bool {
+fn says_unfinished() -> Bool {
   Fs.files.get("reports/summary.csv")?.utf8_lossy() == unfinished_summary
-    or whole_runs.has(saved_reports())
 }
 
-test "through crashes and disk faults, the reports are one run's or the summary says UNFINISHED" {
-  whole_runs = old_and_new_reports()
-  always(
-    () => is_whole_or_says_not(whole_runs),
-    () => {
-      simulate(() => sim.with_crashes(() => {
-        _ = run_with_one_rule("Bo", 600) catch _ {}
-      }))
-    },
-  )
+// Expects the folder to be marked, as it was `before`, or as a whole run leaves it.
+fn expect_one_run_or_unfinished(before: [Text]) {
+  left = saved_reports()
+  if says_unfinished() or left == before { return }
+
+  // A run can finish without a sheet that the disk failed to read.
+  for row in saved_table("summary.csv") {
+    if row[1] == "UNREADABLE" { add_sheet(row[0], ["Bo,7:00,TBD,Stage"]) }
+  }
+
+  _ = run_with_one_rule("Bo", 600)
+  expect left == saved_reports()
 }
 
-test "wherever the power fails, the reports are one run's or the summary says UNFINISHED" {
-  whole_runs = old_and_new_reports()
-  start = Disk.changes_tried
+test "whatever the disk does, the reports are one run's or the summary says UNFINISHED" {
   run_and_correct_a_wrap()
-  changes_in_a_run = Disk.changes_tried - start
+  before = saved_reports()
+  simulate(() => {
+    _ = run_with_one_rule("Bo", 600) catch _ {}
+  })
 
-  Disk.power_loss_after = each(0..=changes_in_a_run)
+  expect_one_run_or_unfinished(before)
+}
+
+test "wherever a run is cut off, the reports are one run's or the summary says UNFINISHED" {
+  run_and_correct_a_wrap()
+  before = saved_reports()
+
+  // The second run makes no more changes than the first, which also had to make the folders.
+  Disk.power_loss_after = each(0..=Disk.changes_tried)
   _ = run_with_one_rule("Bo", 600) catch _ {}
+
+  // A kill would leave the disk as it is now, and a power cut may lose what wasn't synced.
+  (was_marked, at_kill) = (says_unfinished(), saved_reports())
   Disk.restart(each(0..4))
-  expect is_whole_or_says_not(whole_runs)
+  expect_one_run_or_unfinished(before)
+
+  _ = run_with_one_rule("Bo", 600)
+  expect was_marked or at_kill == before or at_kill == saved_reports()
 }

@@ -105,6 +105,13 @@ const summary_columns: List<Text> = [
   "file", "status", "calls", "forced", "unchecked", "repeats", "note",
 ]
 
+// Stands in for the summary while a run is saving the days' reports.
+pub fn unfinished_summary_text() -> Text {
+  claim is_unfinished_summary(result)
+
+  csv_text([summary_columns, file_row(summary_name, "UNFINISHED", "the last run didn't finish")])
+}
+
 // Lists the unreadable sheets, which may have no day's report to appear in, and then the days.
 // `saved_names` is what's in the report folder. An earlier run may have left a report there whose
 // sheet has since been moved or given another date, and nobody should pay from it by mistake.
