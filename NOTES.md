@@ -1,10 +1,7 @@
 # Notes
 
 ## Open questions
-- **Is a call before the person is back forced if their required turnaround is 0?** SPEC.md calls it wholly forced, but also flags a call only when its rest is below what's required. It isn't flagged: the rest is 0, and so is the shortfall.
-- **Is the second half of a split day a forced call?** SPEC.md measures to "the next call" and has no exception, so it is, if the gap is short. So is the later of two calls that differ by a few minutes, as when a revised sheet is kept beside the original: it's wholly forced. The alternative is to treat shifts that overlap on one date as one.
-- **Should a name that the lookup doesn't know put other people's calls in doubt?** It doesn't. If Ann is misspelled as Anne on one sheet, that line is UNCHECKED, but Ann's next call is measured from an older wrap and can be passed. The alternative is to treat the line like an unreadable sheet, so that one unknown extra leaves the whole crew UNCHECKED.
-- **How far from base could a location on an unreadable sheet be?** No farther than the farthest in the travel table, or one bad sheet would put every later call in doubt. So if correcting a sheet adds a farther location to the table, a call that was ok can turn out forced.
+None.
 
 ## What must always hold
 1. My rest runs from my last wrap, plus the travel back, to my next call. It's never negative, and if I'm called before I'm back, I'm short by my whole turnaround.
@@ -16,6 +13,10 @@
 7. Wherever a run stops, a summary that doesn't say UNFINISHED is from the same run as every report that it counts. This leaves out runs that overlap in one report folder.
 
 ## Other rules
+- Someone whose required turnaround is 0 is never flagged, even if they're called before they're back.
+- Every line is a call, so a short gap in a split day is forced. A working day belongs on one line.
+- A name that the lookup doesn't know puts nobody else in doubt.
+- An unreadable sheet holds no location farther than the travel table's farthest.
 - If a person's shifts overlap, their rest begins when they're back from all of them.
 - A wrap that's equal to its call makes the sheet unreadable, since it could mean no work or 24 hours. A blank wrap does too.
 - A line that has both a call before 3:00 and a missing AM or PM is refused for its call.

@@ -132,6 +132,29 @@ test "a wrap that's missing its PM is refused, and not read as the morning" {
   expect bo_calls() == [(:first_call, none), (:forced(120), 480)]
 }
 
+test "a short gap in a split day is forced, but nobody who is due 0 is" {
+  add_sheet("2027-03-01.csv", [
+    "Bo,7:00,12:00,Stage", "Bo,13:00,19:00,Stage", "Zed,7:00,13:00,Stage", "Zed,12:30,19:00,Stage",
+  ])
+  _ = write_reports(
+    grants.readable("sheets"),
+    grants.writable("reports"),
+    travel_table(),
+    los_angeles(),
+    (person, _) => if person == "Zed" { 0 } else { 600 },
+  )
+
+  expect saved_table("turnaround-2027-03-01.csv").map(row => row[..4].join(","))
+    == ["Bo,first call,,", "Zed,first call,,", "Zed,ok,,0", "Bo,FORCED,540,60"]
+}
+
+test "a name that the lookup doesn't know puts nobody else in doubt" {
+  add_sheet("2027-03-01.csv", ["Bo,7:00,19:00,Stage"])
+  add_sheet("2027-03-02.csv", ["Beau,7:00,23:00,Stage"])
+  add_sheet("2027-03-03.csv", ["Bo,7:00,19:00,Stage"])
+  expect bo_calls() == [(:first_call, none), (:unchecked, none), (:rested, 2160)]
+}
+
 test "a sheet that fails to parse is named in its day's report, and beside the calls after it" {
   add_sheet("2027-03-01.csv", ["Ann,7:00,19:00,Stage"])
   add_sheet("2027-03-02.csv", ["Ann,7:00,late,Stage"])
