@@ -70,7 +70,7 @@ spec fn is_read_from(
     and clock_time.locate(:wrap, date, wrap, production.clocks) == shift.wrap
 }
 
-// A sheet's night runs to 26:59, so a call must not also read as a time in that night.
+// A sheet's night runs to 26:59. A call has one meaning if the same time a day later is past that.
 spec fn is_on_one_night(call: Int) -> Bool { call + 24 * 60 > 26 * 60 + 59 }
 
 // Beside a time with AM or PM, one without it has to be a time that no 12-hour clock shows.
