@@ -1,24 +1,34 @@
 # Notes
 
 ## Open questions
-None.
+- What reason should `Bo,7:00,,Moon` get? A bad line is to keep its old reason, but that was "the wrap is blank", which no longer says what to correct. For now the real fault is added to it: "the wrap is blank, and Moon isn't in the travel table".
+- Should an off or open line with a line break in a cell be a bad line? Two stray quotes can swallow the lines between them, and with them someone's shift. For now it's read like a good line with a line break, and puts nobody else in doubt.
 
 ## What must always hold
 1. My rest runs from my last wrap, plus the travel back, to my next call. It's never negative, and if I'm called before I'm back, I'm short by my whole turnaround.
 2. My call is flagged exactly when my rest is below my required turnaround, and I'm short by the difference.
 3. Overnight shoots, wraps after midnight, days off and clock changes don't make my rest look longer or shorter than it was.
-4. A sheet that can't be read is named in the report, and no call that depends on it is passed as fine.
+4. A sheet or a line that can't be read is named in the report, and no call that depends on it is passed as fine.
 5. Nothing is written outside the report folder.
 6. No call is passed as fine on the strength of a time that's refused because it could mean two things.
 7. Wherever a run stops, a summary that doesn't say UNFINISHED is from the same run as every report that it counts. This leaves out runs that overlap in one report folder.
+8. However a bad line's times or location are corrected, or a blank wrap is filled in, no call that was passed as fine turns out to be forced.
+9. An open line, or a bad line that belongs to one person, changes nobody else's verdict.
+10. A folder with only good lines and readable sheets gets no `BAD LINE`, `INCOMPLETE` or note of doubt.
 
 ## Other rules
 - Someone whose required turnaround is 0 is never flagged, even if they're called before they're back.
-- Every line is a call, so a short gap in a split day is forced. A working day belongs on one line.
-- A name that the lookup doesn't know puts nobody else in doubt.
-- An unreadable sheet holds no location farther than the travel table's farthest.
+- Every good or open line is a call, so a short gap in a split day is forced. A working day belongs on one line.
+- A sheet is unreadable only for a fault in its name, its header or the file itself. Text that isn't valid CSV, such as a stray or unclosed quote, is a fault in the file.
+- An off line has a name, a call of OFF, N/C or HOLD in any case, a blank wrap and as many cells as the header. It isn't a call, gets no row and puts nobody in doubt, whatever its location and whether or not the lookup knows the name.
+- An open line is good but for its blank wrap. Its call is judged, and no rest is measured from it. Even as a repeat, it puts that person's later calls in doubt, except those measured from a return at or after 47:59 on its sheet's date plus its own travel.
+- Any other line that isn't good or blank is a bad line. It isn't a call, and it puts the calls of the person it names in doubt as an unreadable sheet of its date would.
+- A bad line could be anybody's, and puts everyone in doubt, if it has the wrong number of cells, any of its cells holds a CR or an LF, or its name is blank or unknown to the lookup on its sheet's date. An unknown name on any other line puts nobody else in doubt.
+- A call's note names one cause of doubt: an unreadable sheet, or else a bad line that could be anybody's, or else one of the person's own, each the first by sheet name and line. Failing those, it's the open line that allows the latest return.
+- A line's number is that of the line of the file on which it begins.
+- An unreadable sheet or a bad line holds no location farther than the travel table's farthest.
 - If a person's shifts overlap, their rest begins when they're back from all of them.
-- A wrap that's equal to its call makes the sheet unreadable, since it could mean no work or 24 hours. A blank wrap does too.
+- A wrap that's equal to its call makes a bad line, since it could mean no work or 24 hours.
 - A line that has both a call before 3:00 and a missing AM or PM is refused for its call.
 - A time that the clocks skip or repeat is read in the crew's favor: the earlier instant for a call, and the later for a wrap.
 - All the sheets are in one time zone, wherever their locations are.
