@@ -93,7 +93,7 @@ fn parse_shifts(name: Str, date: time.Date, text: Str, production: Production) -
     invariant every shift in shifts { shift.sheet == name and shift.sheet_date == date }
     invariant are_read_from(
       shifts,
-      table[1..done].filter(line => is_filled(line)),
+      table[1..done].filter(line => is_filled(line) and not is_off_line(line, headings)),
       headings,
       date,
       production,
@@ -105,6 +105,7 @@ fn parse_shifts(name: Str, date: time.Date, text: Str, production: Production) -
     prove is_filled(reader.row) == not reader.row.all(cell => cell.is_blank())
     if reader.row.all(cell => cell.is_blank()) { continue }
     row = Row { cells: reader.row, headings }
+    if is_off(row) { continue }
     shift = parse_shift(name, date, row, production) catch BadSheet { reason } {
       fail BadSheet { reason: "line {reader.line}: {reason}" }
     }
@@ -117,6 +118,19 @@ fn parse_shifts(name: Str, date: time.Date, text: Str, production: Production) -
 
 // A line of a sheet, with the keys of the names in its header.
 data Row { cells: [Text], headings: [Text] }
+
+// O/C isn't among these, since someone who was on call may have worked.
+const off_words: List<Text> = ["off", "n/c", "hold"]
+
+// True if the line says that its person wasn't called that day.
+fn is_off(row: Row) -> Bool {
+  claim result == is_off_line(row.cells, row.headings)
+
+  row.cells.size == row.headings.size
+    and cell_text(row, "wrap").is_empty()
+    and off_words.has(cell_text(row, "call").lower_ascii())
+    and not cell_text(row, "person").is_empty()
+}
 
 fn parse_shift(name: Str, date: time.Date, row: Row, production: Production) -> Shift {
   claim if succeeds {
@@ -157,12 +171,18 @@ fn parse_shift(name: Str, date: time.Date, row: Row, production: Production) -> 
   }
 }
 
-fn cell(row: Row, column: Str) -> Text {
-  claim if succeeds { text_in(row.cells, row.headings, column) == result }
+fn cell_text(row: Row, column: Str) -> Text {
+  claim text_in(row.cells, row.headings, column) == result
 
   at = row.headings.find_where(heading => heading == column)
     else panic("the header has been checked")
-  text = names.tidy(row.cells[at])
+  names.tidy(row.cells[at])
+}
+
+fn cell(row: Row, column: Str) -> Text {
+  claim if succeeds { text_in(row.cells, row.headings, column) == result }
+
+  text = cell_text(row, column)
   if text.is_empty() { fail BadSheet { reason: "the {column} is blank" } }
   text
 }

@@ -34,6 +34,11 @@ test "a blank line is skipped however many cells it has" {
 
 expect parsed("person,call,wrap,location\n").shifts == []
 
+test "an off line is skipped, whatever its location" {
+  line = "Bo,{each("OFF", "off", " N/c ", "Hold")},{each("", " ")},{each("", "Stage", "Home")}"
+  expect parsed("person,call,wrap,location\n{line}\n").shifts == []
+}
+
 type OtherHeading = role | meal | unnamed
 type BlankWidth = Int where 1 <= it <= 6
 
@@ -131,6 +136,10 @@ test refusal_of_line {
   "Ann,,,"                 => "line 3: the call is blank"
   "Ann,7:00,,Stage"        => "line 3: the wrap is blank"
   "Ann,O/C,19:00,Stage"    => "line 3: the call is O/C, and not a time such as 19:30 or 7:30 PM"
+  "Ann,O/C,,Stage"         => "line 3: the call is O/C, and not a time such as 19:30 or 7:30 PM"
+  "Ann,OFF,19:00,Stage"    => "line 3: the call is OFF, and not a time such as 19:30 or 7:30 PM"
+  ",OFF,,Stage"            => "line 3: the person is blank"
+  "Ann,OFF,"               => "line 3: it has a different number of cells than the header"
   "Ann,7:00,7:00,Stage"    => "line 3: the wrap isn't after the call"
   "Ann,7:00,19:00,Moon"    => "line 3: Moon isn't in the travel table"
   "Ann,7:00,19:00"         => "line 3: it has a different number of cells than the header"

@@ -2,7 +2,7 @@
 
 part of sheet
 
-// True if there's a shift for each line below the header that isn't blank, and it says the same.
+// True if there's a shift for each line below the header that isn't blank or off, saying the same.
 pub spec fn has_lines_of(
   shifts: [Shift],
   text: Str,
@@ -11,14 +11,15 @@ pub spec fn has_lines_of(
 ) -> Bool {
   opaque
   table = csv.table_of(csv.without_bom(text, true), ',')
-  table.size > 0
-    and are_read_from(
-      shifts,
-      table[1..].filter(line => is_filled(line)),
-      table[0].map(heading => key_of(heading)),
-      date,
-      production,
-    )
+  header = table.first() else return false
+  headings = header.map(heading => key_of(heading))
+  are_read_from(
+    shifts,
+    table[1..].filter(line => is_filled(line) and not is_off_line(line, headings)),
+    headings,
+    date,
+    production,
+  )
 }
 
 spec fn are_read_from(
@@ -36,6 +37,16 @@ spec fn is_filled(line: [List<u8>]) -> Bool {
   any cell in line {
     any code in utf8_chars(cell) { not is_blank_char(code) }
   }
+}
+
+spec fn is_off_line(line: [List<u8>], headings: [List<u8>]) -> Bool {
+  opaque
+  line.size == headings.size
+    and text_in(line, headings, "person") is some(person)
+    and person != ""
+    and text_in(line, headings, "call") is some(call)
+    and (call.lower_ascii() == "off" or call.lower_ascii() == "n/c" or call.lower_ascii() == "hold")
+    and text_in(line, headings, "wrap") == ""
 }
 
 spec fn key_of(heading: [u8]) -> List<u8> {
