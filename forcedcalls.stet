@@ -14,6 +14,7 @@ import ./src/shift
 import ./src/travel
 import ./src/turnaround
 
+pub type BadLine = sheet.BadLine
 pub type ConflictingLocation = travel.ConflictingLocation
 pub type Day = ledger.Day
 pub type Ledger = ledger.Ledger
@@ -27,8 +28,9 @@ pub type UtcMinute = shift.UtcMinute
 pub type Verdict = turnaround.Verdict
 
 // Reads the call sheets in `sheets`, saves a report for each day and a summary in `reports`, and
-// returns what they say. A sheet that can't be read doesn't fail the call, so look at `unreadable`.
-// The summary says UNFINISHED from before the first day's report is saved until after the last.
+// returns what they say. A sheet or a line that can't be read doesn't fail the call, so look at
+// both `unreadable` and `bad_lines`. The summary says UNFINISHED from before the first day's report
+// is saved until after the last.
 //
 // - `clocks` is the time zone that the sheets are written in.
 // - `required_turnaround` gets a name as a sheet spells it, less any extra spaces, and that sheet's

@@ -11,6 +11,9 @@ fn add_sheet(name: Str, lines: [Text]) {
   Fs.write_file("sheets/{name}", "person,call,wrap,location\n{lines.join("\n")}\n")
 }
 
+// Its quote is never closed, so it makes its whole sheet unreadable.
+const torn_line = "\"Cy,7:00,19:00,Stage"
+
 fn travel_table() -> TravelTable { TravelTable([("Stage", 0), ("Ranch", 45), ("Desert", 150)]) }
 
 fn union_rules(person: Str, _day: time.Date) -> Minutes? {
@@ -111,7 +114,7 @@ test "a night shoot's call at 12:30 AM is refused, and not put a day early" {
   add_sheet("2027-03-02.csv", ["Bo,2:00 PM,10:00 PM,Stage"])
   expect bo_calls() == [(:unchecked, none)]
   expect saved_table("turnaround-2027-03-01.csv") is [row]
-    and row[1] == "UNREADABLE"
+    and row[1] == "BAD LINE"
     and row[10].contains("line 2")
     and row[10].contains("24:30")
 
@@ -124,7 +127,7 @@ test "a wrap that's missing its PM is refused, and not read as the morning" {
   add_sheet("2027-03-02.csv", ["Bo,7:00 AM,5:00 PM,Stage"])
   expect bo_calls() == [(:unchecked, none)]
   expect saved_table("turnaround-2027-03-01.csv") is [row]
-    and row[1] == "UNREADABLE"
+    and row[1] == "BAD LINE"
     and row[10].contains("line 2")
     and row[10].contains("11:00")
 
@@ -157,14 +160,13 @@ test "a name that the lookup doesn't know puts nobody else in doubt" {
 
 test "a sheet that fails to parse is named in its day's report, and beside the calls after it" {
   add_sheet("2027-03-01.csv", ["Ann,7:00,19:00,Stage"])
-  add_sheet("2027-03-02.csv", ["Ann,7:00,late,Stage"])
+  add_sheet("2027-03-02.csv", [torn_line])
   add_sheet("2027-03-03.csv", ["Ann,7:00,19:00,Stage"])
 
   expect run().unreadable.map(found => found.name) == ["2027-03-02.csv"]
   expect rows("2027-03-01").size == 1
-  expect rows("2027-03-02") == [
-    `,UNREADABLE,,,,,,,,2027-03-02.csv,"line 2: the wrap is late, and not a time such as 19:30 or 7:30 PM"`,
-  ]
+  expect rows("2027-03-02")
+    == [`,UNREADABLE,,,,,,,,2027-03-02.csv,"a quote isn't closed, on line 2"`]
   expect rows("2027-03-03") == [
     "Ann,UNCHECKED,,2160,600,2027-03-03 07:00,2027-03-01 19:00,Stage,0,2027-03-03.csv,"
       + "a later wrap may be on 2027-03-02.csv (unreadable)",
@@ -172,7 +174,7 @@ test "a sheet that fails to parse is named in its day's report, and beside the c
 }
 
 test "a call is in doubt if a shift on an unreadable sheet could outlast the next day's" {
-  add_sheet("2027-03-01.csv", ["Ann,20:00,19:00,Desert", "Cy,7:00,TBD,Stage"])
+  add_sheet("2027-03-01.csv", ["Ann,20:00,19:00,Desert", torn_line])
   add_sheet("2027-03-02.csv", ["Ann,8:00,9:00,Stage"])
   add_sheet("2027-03-03.csv", ["Ann,5:00,19:00,Stage"])
   _ = run()
@@ -189,7 +191,7 @@ test "a call is in doubt if a shift on an unreadable sheet could outlast the nex
 test "a call is in doubt if clocks that skip midnight could put the next day's call before it" {
   havana = zone.parse_posix("CST5CDT,M3.2.0/0,M11.1.0/1") else panic("that's a zone")
   add_sheet("2027-03-13.csv", ["Ann,23:30,23:45,Stage"])
-  add_sheet("2027-03-14.csv", ["Ann,0:15,TBD,Stage"])
+  add_sheet("2027-03-14.csv", [each("Ann,0:15,TBD,Stage", torn_line)])
   _ = run(havana)
   expect rows("2027-03-13")[0].starts_with("Ann,UNCHECKED,")
 
@@ -274,19 +276,22 @@ test "a name can't run as a formula" {
   expect rows("2027-03-01")[0].trim_prefix("\"").starts_with("'=1+1")
 }
 
-test "the summary counts each day's calls, and names the unreadable sheets" {
+test "the summary counts each day's calls, and names the unreadable sheets and the bad lines" {
   add_sheet("2027-03-01.csv", ["Ann,7:00,23:00,Stage", "Bo,7:00,23:00,Stage"])
   add_sheet("2027-03-02.csv", ["Ann,7:00,19:00,Stage", "Bo,7:00,9:00,Stage", "Cy,7:00,9:00,Stage"])
   add_sheet("2027-03-03.csv", ["Ann,7:00,19:00,Stage", "Ann,7:00,19:00,Ranch"])
   add_sheet("2027-03-04.csv", ["Ann,7:00,19:00,Moon"])
+  add_sheet("2027-03-05.csv", [torn_line])
   _ = run()
   expect saved_lines("summary.csv") == [
     "file,status,calls,forced,unchecked,repeats,note",
-    "2027-03-04.csv,UNREADABLE,,,,,line 2: Moon isn't in the travel table",
+    `2027-03-05.csv,UNREADABLE,,,,,"a quote isn't closed, on line 2"`,
+    "2027-03-04.csv,BAD LINE,,,,,line 2: Moon isn't in the travel table",
     "turnaround-2027-03-01.csv,written,2,0,0,0,",
     "turnaround-2027-03-02.csv,written,3,2,1,0,",
     "turnaround-2027-03-03.csv,written,2,0,0,1,",
     "turnaround-2027-03-04.csv,INCOMPLETE,0,0,0,0,",
+    "turnaround-2027-03-05.csv,INCOMPLETE,0,0,0,0,",
   ]
 }
 
@@ -379,7 +384,7 @@ fn Line.call(self) -> Int { @day * 1440 + @start * 15 }
 
 fn Line.wrap(self) -> Int { min(@call() + @length, @day * 1440 + 2879) }
 
-// A call from 0:00 to 2:59 makes its sheet unreadable.
+// A call from 0:00 to 2:59 makes a bad line.
 fn Line.is_refused(self) -> Bool { @start * 15 <= 2 * 60 + 59 }
 
 // Rewrites a refused call from 24:00 on, as one in the night after its sheet's date, or else in the
@@ -431,7 +436,7 @@ fn add_shoot(season: Season, lines: [Line], torn: [ShootDay?]) {
       "{line.person.name},{call},{hours_and_minutes(line.wrap() % 1440)},{line.place.name}"
     })
 
-    if torn.has(day) { written.push("Cy,7:00,TBD,Stage") }
+    if torn.has(day) { written.push(torn_line) }
     if has_sheet(day, lines, torn) { add_sheet("{season.date(day)}.csv", written) }
   }
 }
@@ -439,7 +444,7 @@ fn add_shoot(season: Season, lines: [Line], torn: [ShootDay?]) {
 fn saved_table(name: Str) -> List<List<Text>> { csv.rows(io.read_text("reports/{name}"), ',')[1..] }
 
 // The status, shortfall and rest that SPEC.md and NOTES.md ask for, worked out the slow way.
-// `lines` are the readable ones, in order of call time.
+// `lines` are the readable ones, in order of call time. `torn` has the days that may hide a shift.
 fn model_cells(season: Season, lines: [Line], at: Size, torn: [ShootDay?]) -> List<Text> {
   line = lines[at]
   call = season.called(line)
@@ -471,12 +476,19 @@ fn model_report(season: Season, lines: [Line], day: Int, torn: [ShootDay?]) -> L
   if torn.has(day) { expected.push(["", "UNREADABLE", "", "", "", sheet]) }
   if torn.has(none) { expected.push(["", "UNREADABLE", "", "", "", "stray.csv"]) }
 
-  readable =
-    lines.filter(line => not torn.has(line.day)).sorted_by(line => (season.called(line), line.day))
+  on_sheets = lines.filter(line => not torn.has(line.day))
+  bad = on_sheets.filter(line => line.is_refused())
+  for line in bad {
+    if line.day == day { expected.push(["", "BAD LINE", "", "", "", sheet]) }
+  }
+
+  readable = on_sheets
+    .filter(line => not line.is_refused())
+    .sorted_by(line => (season.called(line), line.day))
   for at, line in readable {
     if line.day != day { continue }
     var row: List<Text> = [line.person.name]
-    row.append(model_cells(season, readable, at, torn))
+    row.append(model_cells(season, readable, at, torn + bad.map(other => some(other.day))))
     row.push("{season.date(line.call() / 1440)} {hours_and_minutes(line.call() % 1440)}")
     row.push(sheet)
     expected.push(row)
@@ -492,22 +504,23 @@ test "the saved reports agree with a plain model" (
 ) {
   expect_model_reports(season, lines, torn)
 
-  // One refused call loses its whole sheet, so most busy shoots need this to be measured at all.
+  // A refused call puts days in doubt, so most busy shoots need this to have any call passed.
   if lines.any(line => line.is_refused()) {
     io.remove_tree("reports")
     expect_model_reports(season, lines.map(line => line.mended(true)), torn)
   }
 }
 
-fn expect_model_reports(season: Season, lines: [Line], spoiled: [ShootDay?]) {
-  add_shoot(season, lines, spoiled)
+fn expect_model_reports(season: Season, lines: [Line], torn: [ShootDay?]) {
+  add_shoot(season, lines, torn)
   _ = run()
 
-  torn = spoiled + lines.filter(line => line.is_refused()).map(line => some(line.day))
+  bad_count = lines.count(line => line.is_refused() and not torn.has(line.day))
   summary = saved_table("summary.csv")
   days = [0, 1, 2, 3].filter(day => has_sheet(day, lines, torn))
   expect io.list_names("reports").size == days.size + 1
-  expect summary.size == Set.of(torn).size + days.size
+  expect summary.size == Set.of(torn).size + bad_count + days.size
+  expect summary.count(row => row[1] == "BAD LINE") == bad_count
   for torn_day in torn {
     name = torn_day.map(day => "{season.date(day)}.csv") else "stray.csv"
     expect summary.any(row => row[0] == name and row[1] == "UNREADABLE")
@@ -518,7 +531,7 @@ fn expect_model_reports(season: Season, lines: [Line], spoiled: [ShootDay?]) {
     expected = model_report(season, lines, day, torn)
     expect saved_table(name).map(row => row[..4] + [row[5], row[9]]) == expected
 
-    calls = expected.filter(row => row[1] != "UNREADABLE").map(row => row[1])
+    calls = expected.filter(row => row[1] is not "UNREADABLE" | "BAD LINE").map(row => row[1])
     state = if calls.size < expected.size { "INCOMPLETE" } else { "written" }
     counts =
       ["FORCED", "UNCHECKED", "REPEAT"].map(word => "{calls.count(status => status == word)}")
@@ -672,7 +685,7 @@ fn expect_one_run_or_unfinished(before: [Text]) {
 
   // A run can finish without a sheet that the disk failed to read.
   for row in saved_table("summary.csv") {
-    if row[1] == "UNREADABLE" { add_sheet(row[0], ["Bo,7:00,TBD,Stage"]) }
+    if row[1] == "UNREADABLE" { add_sheet(row[0], [torn_line]) }
   }
 
   _ = run_with_one_rule("Bo", 600)

@@ -1,18 +1,36 @@
-// Works out which calls an unreadable sheet puts in doubt.
+// Works out which calls are put in doubt by what couldn't be read.
 
 import time
 import ./clock_time
-import ./sheet { Production, UnreadableSheet }
+import ./sheet { BadLine, Production, UnreadableSheet }
 import ./shift { Shift }
 
 // Any shift on a sheet for `date` is between these two minutes, from its call until it's back.
 data Reach { date: time.Date, first_call: Int, last_return: Int }
 
-// An unreadable sheet. It has no `reach` if it has no date, since it could then hold any shift.
-pub data Gap { name: Text, reach: Reach? }
+// An unreadable sheet, or a bad `line` of a sheet. It has no `reach` if it has no date, since it
+// could then hold any shift.
+pub data Gap { sheet: Text, line: Size?, reach: Reach? }
 
-pub fn gap_left_by(unreadable: UnreadableSheet, production: Production) -> Gap {
-  Gap { name: unreadable.name, reach: unreadable.date.map(date => reach_of(date, production)) }
+// The unreadable sheets come first, so that a note names one if it can.
+pub fn gaps_left_by(
+  unreadable: [UnreadableSheet],
+  bad_lines: [BadLine],
+  production: Production,
+) -> List<Gap> {
+  var gaps = unreadable.map(missing => Gap {
+    sheet: missing.name,
+    line: none,
+    reach: missing.date.map(date => reach_of(date, production)),
+  })
+
+  for bad in bad_lines {
+    // Another line of the same date would put the same calls in doubt, and slow every search.
+    if gaps.last()?.reach?.date == bad.sheet_date { continue }
+    gaps.push(Gap { sheet: bad.sheet, line: bad.line, reach: reach_of(bad.sheet_date, production) })
+  }
+
+  gaps
 }
 
 fn reach_of(date: time.Date, production: Production) -> Reach {
@@ -27,8 +45,7 @@ fn reach_of(date: time.Date, production: Production) -> Reach {
   Reach { date, first_call, last_return: last_wrap + production.travel.longest() }
 }
 
-// True if the sheet may hold the shift that `shift` should be measured from, in place of
-// `previous`.
+// True if the gap may hold the shift that `shift` should be measured from, in place of `previous`.
 pub fn Gap.puts_in_doubt(self, previous: Shift?, shift: Shift) -> Bool {
   reach = @reach else return true
   is_after_call = reach.date > shift.call.local.date and reach.first_call >= shift.call.utc_minute

@@ -23,7 +23,7 @@ spec fn was_read_from(found: Sheet, folder: grants.Readable, production: Product
     and any grants.Readable.read_text(source, name, _) returned text {
       identical(source, folder)
         and name == found.name
-        and sheet.has_lines_of(found.shifts, text, found.date, production)
+        and sheet.has_lines_of(found, text, production)
     }
 }
 

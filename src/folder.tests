@@ -25,7 +25,7 @@ test "every file that isn't clutter is either read, or named with the reason" {
     Fs.write_file("sheets/{name}", good_sheet)
   }
 
-  Fs.write_file("sheets/2027-03-03.csv", "person,call,wrap,location\nAnn,7:00,,Stage\n")
+  Fs.write_file("sheets/2027-03-03.csv", "person,call,wrap,location\n\"Ann,7:00,19:00,Stage\n")
   Fs.write_file("sheets/2027-03-04.csv", [0xff, 0xfe])
   Fs.write_file("sheets/2027-03-05.csv/inside", good_sheet)
 
@@ -34,7 +34,7 @@ test "every file that isn't clutter is either read, or named with the reason" {
   undated = "its name doesn't begin with a date such as 2027-03-01"
   expect contents.unreadable.map(found => (found.name, found.date, found.reason)) == [
     ("2027-03-02.pdf", date("2027-03-02"), "its name doesn't end with .csv"),
-    ("2027-03-03.csv", date("2027-03-03"), "line 2: the wrap is blank"),
+    ("2027-03-03.csv", date("2027-03-03"), "a quote isn't closed, on line 2"),
     ("2027-03-04.csv", date("2027-03-04"), "it isn't UTF-8 text"),
     ("2027-03-05.csv", date("2027-03-05"), "it's a folder"),
     ("monday.csv", none, undated),

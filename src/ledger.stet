@@ -2,15 +2,16 @@
 
 import time
 import ./folder { Contents }
-import ./sheet { Production, Sheet, UnreadableSheet }
+import ./sheet { BadLine, Production, Sheet, UnreadableSheet }
 import ./shift { Minutes }
 import ./turnaround { Turnaround }
 
-// The calls on one date's sheets, in order of call time.
-pub data Day { date: time.Date, turnarounds: List<Turnaround> = [] }
+// The calls on one date's sheets, in order of call time, and those sheets' bad lines.
+pub data Day { date: time.Date, turnarounds: List<Turnaround> = [], bad_lines: List<BadLine> = [] }
 
 // `days` is in order, and has each date for which there's a sheet, even an unreadable one.
-pub data Ledger { days: List<Day>, unreadable: List<UnreadableSheet> }
+// `bad_lines` is in order of sheet name and then line.
+pub data Ledger { days: List<Day>, unreadable: List<UnreadableSheet>, bad_lines: List<BadLine> }
 
 // True if there's one day for each date that has a sheet, and no other, in order.
 spec fn has_each_date_once(days: [Day], contents: Contents) -> Bool {
@@ -36,11 +37,16 @@ spec fn has_its_shifts(day: Day, sheets: [Sheet]) -> Bool {
 pub spec fn is_ledger_of(ledger: Ledger, contents: Contents, production: Production) -> Bool {
   shifts = contents.sheets.flat_map(found => found.shifts)
   ledger.unreadable == contents.unreadable
+    and ledger.bad_lines == contents.sheets.flat_map(found => found.bad_lines)
     and has_each_date_once(ledger.days, contents)
     and every day in ledger.days {
-      has_its_shifts(day, contents.sheets) and every measured in day.turnarounds {
-        turnaround.is_well_measured(measured, shifts, contents.unreadable, production)
-      }
+      day.bad_lines == ledger.bad_lines.filter(bad => bad.sheet_date == day.date)
+        and has_its_shifts(day, contents.sheets)
+        and every measured in day.turnarounds {
+          turnaround.is_well_measured(
+            measured, shifts, contents.unreadable, ledger.bad_lines, production,
+          )
+        }
     }
 }
 
@@ -62,7 +68,7 @@ pub fn build<E>(
 
   // All the calls are measured together, and keep their order and their verdicts.
   claim if succeeds {
-    any turnaround.measure(given, _, _, _) returned all {
+    any turnaround.measure(given, _, _, _, _) returned all {
       given == contents.sheets.flat_map(found => found.shifts) and every day in result.days {
         day.turnarounds == all.filter(measured => measured.shift.sheet_date == day.date)
       }
@@ -70,16 +76,20 @@ pub fn build<E>(
   }
 
   shifts = contents.sheets.flat_map(found => found.shifts)
-  turnarounds = turnaround.measure(shifts, contents.unreadable, production, required_turnaround)
+  bad_lines = contents.sheets.flat_map(found => found.bad_lines)
+  turnarounds =
+    turnaround.measure(shifts, contents.unreadable, bad_lines, production, required_turnaround)
   dates =
     contents.sheets.map(found => found.date) + contents.unreadable.filter_map(found => found.date)
 
-  var days = Map.of(dates, date => (date, Day { date }))
+  bad_by_date = bad_lines.group_by(bad => bad.sheet_date)
+  var days = Map.of(dates, date => (date, Day { date, bad_lines: bad_by_date.get(date) else [] }))
   spec all = turnarounds
   for at, measured in take turnarounds {
     invariant every date: time.Date { days.has(date) == dates.has(date) }
     invariant every date, day in days {
       day.date == date
+        and day.bad_lines == bad_lines.filter(bad => bad.sheet_date == date)
         and day.turnarounds == all[..at].filter(done => done.shift.sheet_date == date)
     }
 
@@ -100,7 +110,7 @@ pub fn build<E>(
     every call in day.turnarounds { all.has(call) }
   }
 
-  Ledger { days: in_order, unreadable: contents.unreadable }
+  Ledger { days: in_order, unreadable: contents.unreadable, bad_lines }
 }
 
 proof fn day_has_its_shifts(day: Day, all: [Turnaround], sheets: [Sheet]) {

@@ -6,7 +6,7 @@ import csv
 import system
 import time
 import ./ledger { Day, Ledger }
-import ./sheet { UnreadableSheet }
+import ./sheet { BadLine, UnreadableSheet }
 import ./shift { ShiftTime }
 import ./turnaround { Turnaround, Verdict }
 
@@ -45,12 +45,17 @@ fn day_table(day: Day, unreadable: [UnreadableSheet]) -> List<List<Text>> {
 
   var table: List<List<Text>> = [day_columns]
   table.append(unreadable.filter(found => could_be_for(found, day)).map(unreadable_row))
+  table.append(day.bad_lines.map(bad_line_row))
   table.append(day.turnarounds.map(call_row))
   table
 }
 
 fn unreadable_row(sheet: UnreadableSheet) -> List<Text> {
   ["", "UNREADABLE", "", "", "", "", "", "", "", sheet.name, sheet.reason]
+}
+
+fn bad_line_row(bad: BadLine) -> List<Text> {
+  ["", "BAD LINE", "", "", "", "", "", "", "", bad.sheet, bad.reason]
 }
 
 fn call_row(measured: Turnaround) -> List<Text> {
@@ -91,7 +96,10 @@ fn note(measured: Turnaround) -> Text {
   }
 
   if measured.missing_sheet is some(name) {
-    notes.push("a later wrap may be on {name} (unreadable)")
+    notes.push(match measured.missing_line {
+      some(line) => "a later wrap may be on line {line} of {name}"
+      none => "a later wrap may be on {name} (unreadable)"
+    })
   }
 
   notes.join("; ")
@@ -112,7 +120,8 @@ pub fn unfinished_summary_text() -> Text {
   csv_text([summary_columns, file_row(summary_name, "UNFINISHED", "the last run didn't finish")])
 }
 
-// Lists the unreadable sheets, which may have no day's report to appear in, and then the days.
+// Lists the unreadable sheets, which may have no day's report to appear in, then the bad lines,
+// and then the days.
 // `saved_names` is what's in the report folder. An earlier run may have left a report there whose
 // sheet has since been moved or given another date, and nobody should pay from it by mistake.
 pub fn summary_text(found: Ledger, saved_names: [Text]) -> Text {
@@ -130,6 +139,7 @@ fn summary_table(found: Ledger, saved_names: [Text]) -> List<List<Text>> {
 
   var table: List<List<Text>> = [summary_columns]
   table.append(found.unreadable.map(sheet => file_row(sheet.name, "UNREADABLE", sheet.reason)))
+  table.append(found.bad_lines.map(bad => file_row(bad.sheet, "BAD LINE", bad.reason)))
   table.append(found.days.map(day => summary_row(day, found.unreadable)))
   table.append(left_over.map(name => file_row(name, "LEFT OVER", "that day has no sheet now")))
   table
@@ -144,9 +154,10 @@ fn summary_row(day: Day, unreadable: [UnreadableSheet]) -> List<Text> {
   claim result.size == summary_columns.size and shows_day(result, day, unreadable)
 
   calls = day.turnarounds
+  is_incomplete = unreadable.any(sheet => could_be_for(sheet, day)) or not day.bad_lines.is_empty()
   [
     day_name(day.date),
-    if unreadable.any(sheet => could_be_for(sheet, day)) { "INCOMPLETE" } else { "written" },
+    if is_incomplete { "INCOMPLETE" } else { "written" },
     "{calls.size}",
     "{calls.count(call => call.verdict() is :forced(_))}",
     "{calls.count(call => call.verdict() is :unchecked)}",

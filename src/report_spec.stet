@@ -14,7 +14,8 @@ spec fn reads_as(text: [u8], table: [List<Text>]) -> Bool {
   }
 }
 
-// True if the text names the unreadable sheets that may be this day's, and then has its calls.
+// True if the text names the unreadable sheets that may be this day's, then its bad lines, and
+// then has its calls.
 pub spec fn is_day_report(text: [u8], day: Day, unreadable: [UnreadableSheet]) -> Bool {
   opaque
   any table: List<List<Text>> {
@@ -24,7 +25,9 @@ pub spec fn is_day_report(text: [u8], day: Day, unreadable: [UnreadableSheet]) -
 
 spec fn is_day_table(table: [List<Text>], day: Day, unreadable: [UnreadableSheet]) -> Bool {
   missing = unreadable.filter(sheet => sheet.date is none or sheet.date == day.date)
-  table.size == 1 + missing.size + day.turnarounds.size
+  first_bad = 1 + missing.size
+  first_call = first_bad + day.bad_lines.size
+  table.size == first_call + day.turnarounds.size
     and table[0] == [
       "person", "status", "minutes_short", "rest_minutes", "required_minutes", "call",
       "previous_wrap", "previous_location", "travel_minutes", "sheet", "note",
@@ -32,7 +35,10 @@ spec fn is_day_table(table: [List<Text>], day: Day, unreadable: [UnreadableSheet
     and (every i, sheet in missing {
       table[1 + i] == ["", "UNREADABLE", "", "", "", "", "", "", "", sheet.name, sheet.reason]
     })
-    and every i, measured in day.turnarounds { shows_call(table[1 + missing.size + i], measured) }
+    and (every i, bad in day.bad_lines {
+      table[first_bad + i] == ["", "BAD LINE", "", "", "", "", "", "", "", bad.sheet, bad.reason]
+    })
+    and every i, measured in day.turnarounds { shows_call(table[first_call + i], measured) }
 }
 
 spec fn shows_call(row: [Text], measured: Turnaround) -> Bool {
@@ -70,19 +76,23 @@ pub spec fn is_unfinished_summary(text: [u8]) -> Bool {
   ])
 }
 
-// True if the text names every unreadable sheet, and then counts each day's calls.
+// True if the text names every unreadable sheet and bad line, and then counts each day's calls.
 pub spec fn is_summary(text: [u8], found: Ledger) -> Bool {
   opaque
   any table: List<List<Text>> { reads_as(text, table) and is_summary_table(table, found) }
 }
 
 spec fn is_summary_table(table: [List<Text>], found: Ledger) -> Bool {
-  first_day = 1 + found.unreadable.size
+  first_bad = 1 + found.unreadable.size
+  first_day = first_bad + found.bad_lines.size
   end = first_day + found.days.size
   table.size >= end
     and table[0] == ["file", "status", "calls", "forced", "unchecked", "repeats", "note"]
     and (every i, sheet in found.unreadable {
       table[1 + i] == [sheet.name, "UNREADABLE", "", "", "", "", sheet.reason]
+    })
+    and (every i, bad in found.bad_lines {
+      table[first_bad + i] == [bad.sheet, "BAD LINE", "", "", "", "", bad.reason]
     })
     and (every i, day in found.days { shows_day(table[first_day + i], day, found.unreadable) })
     and every i in end..table.size { table[i].size > 1 and table[i][1] == "LEFT OVER" }
@@ -91,7 +101,8 @@ spec fn is_summary_table(table: [List<Text>], found: Ledger) -> Bool {
 spec fn shows_day(row: [Text], day: Day, unreadable: [UnreadableSheet]) -> Bool {
   opaque
   [file, status, calls, forced, unchecked, repeats, _] = row else return false
-  is_incomplete = any sheet in unreadable { sheet.date is none or sheet.date == day.date }
+  is_incomplete = day.bad_lines.size > 0
+    or any sheet in unreadable { sheet.date is none or sheet.date == day.date }
   file == day_name(day.date)
     and status == (if is_incomplete { "INCOMPLETE" } else { "written" })
     and calls == signed_decimal(day.turnarounds.size)

@@ -14,14 +14,30 @@ pub type Sheet {
   pub readonly name: Text,
   pub readonly date: time.Date,
   pub readonly shifts: List<Shift>,
+  pub readonly bad_lines: List<BadLine>,
 }
   // A shift belongs to its sheet's day, even if its call is after midnight.
   claim every shift in @shifts { shift.sheet == @name and shift.sheet_date == @date }
+  claim every bad in @bad_lines { bad.sheet == @name and bad.sheet_date == @date }
+
+// A line that couldn't be read, on a sheet that could. `reason` begins with the line's number.
+pub data BadLine { sheet: Text, sheet_date: time.Date, line: Size, reason: Text }
+
+// What's read from a line that isn't blank or off.
+type Line = good(Shift) | bad(BadLine)
+
+fn Line.shift(self) -> Shift? {
+  if self is :good(shift) { shift } else { none }
+}
+
+fn Line.bad_line(self) -> BadLine? {
+  if self is :bad(bad) { bad } else { none }
+}
 
 // `date` is none if the file's name doesn't give one.
 pub data UnreadableSheet { name: Text, date: time.Date?, reason: Text }
 
-// Why a sheet was refused, in words for the person who has to correct it.
+// Why a sheet or a line was refused, in words for the person who has to correct it.
 pub data BadSheet { reason: Text }
 
 // The production's facts, which a sheet's lines leave out.
@@ -46,26 +62,31 @@ pub spec fn could_be_on(shift: Shift, date: time.Date, production: Production) -
     and shift.travel <= production.travel.longest()
 }
 
-// One bad line refuses the whole sheet, since there's no telling whose rest it would have changed.
+// Fails only if the header is wrong or the text isn't CSV. Otherwise each line stands alone.
 pub fn parse(name: Str, date: time.Date, text: Str, production: Production) -> Sheet
     fails BadSheet {
   claim if succeeds { result.name == name and result.date == date }
-  claim if succeeds { has_lines_of(result.shifts, text, date, production) }
+  claim if succeeds { has_lines_of(result, text, production) }
   claim if succeeds {
     every shift in result.shifts { could_be_on(shift, date, production) }
   }
 
-  shifts = parse_shifts(name, date, text, production) catch csv.ParseError(error) {
+  lines = parse_lines(name, date, text, production) catch csv.ParseError(error) {
     fail BadSheet { reason: "{error}" }
   }
 
-  Sheet { name, date, shifts }
+  Sheet {
+    name,
+    date,
+    shifts: lines.filter_map(line => line.shift()),
+    bad_lines: lines.filter_map(line => line.bad_line()),
+  }
 }
 
-fn parse_shifts(name: Str, date: time.Date, text: Str, production: Production) -> List<Shift> {
-  claim if succeeds { has_lines_of(result, text, date, production) }
+fn parse_lines(name: Str, date: time.Date, text: Str, production: Production) -> List<Line> {
+  claim if succeeds { are_lines_of(result, text, date, production) }
   claim if succeeds {
-    every shift in result { shift.sheet == name and shift.sheet_date == date }
+    every line in result { is_on(line, name, date) }
   }
 
   // `csv.named_reader` would refuse a sheet on which two columns that we ignore share a heading.
@@ -86,13 +107,13 @@ fn parse_shifts(name: Str, date: time.Date, text: Str, production: Production) -
   spec table = csv.table_of(csv.without_bom(text, true), ',')
   prove headings == table[0].map(heading => key_of(heading))
   spec var done = 1
-  var shifts = List<Shift>()
+  var lines = List<Line>()
   while reader.next() {
     invariant reader.separator_byte() == ',' and not reader.is_exact()
     invariant 1 <= done <= table.size and csv.table_of(reader.remaining(), ',') == table[done..]
-    invariant every shift in shifts { shift.sheet == name and shift.sheet_date == date }
+    invariant every line in lines { is_on(line, name, date) }
     invariant are_read_from(
-      shifts,
+      lines,
       table[1..done].filter(line => is_filled(line) and not is_off_line(line, headings)),
       headings,
       date,
@@ -104,20 +125,16 @@ fn parse_shifts(name: Str, date: time.Date, text: Str, production: Production) -
     prove table[1..done] == table[1..done - 1] + [table[done - 1]]
     prove is_filled(reader.row) == not reader.row.all(cell => cell.is_blank())
     if reader.row.all(cell => cell.is_blank()) { continue }
-    row = Row { cells: reader.row, headings }
+    row = Row { cells: reader.row, headings, line: reader.line }
     if is_off(row) { continue }
-    shift = parse_shift(name, date, row, production) catch BadSheet { reason } {
-      fail BadSheet { reason: "line {reader.line}: {reason}" }
-    }
-
-    shifts.push(shift)
+    lines.push(parse_line(name, date, row, production))
   }
 
-  shifts
+  lines
 }
 
-// A line of a sheet, with the keys of the names in its header.
-data Row { cells: [Text], headings: [Text] }
+// A line of a sheet, with the keys of the names in its header, and its number in the file.
+data Row { cells: [Text], headings: [Text], line: Size }
 
 // O/C isn't among these, since someone who was on call may have worked.
 const off_words: List<Text> = ["off", "n/c", "hold"]
@@ -130,6 +147,22 @@ fn is_off(row: Row) -> Bool {
     and cell_text(row, "wrap").is_empty()
     and off_words.has(cell_text(row, "call").lower_ascii())
     and not cell_text(row, "person").is_empty()
+}
+
+fn parse_line(name: Str, date: time.Date, row: Row, production: Production) -> Line {
+  claim is_on(result, name, date)
+    and is_line_from(result, row.cells, row.headings, date, production)
+
+  shift = parse_shift(name, date, row, production) catch BadSheet { reason } {
+    return :bad(BadLine {
+      sheet: name,
+      sheet_date: date,
+      line: row.line,
+      reason: "line {row.line}: {reason}",
+    })
+  }
+
+  :good(shift)
 }
 
 fn parse_shift(name: Str, date: time.Date, row: Row, production: Production) -> Shift {

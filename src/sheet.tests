@@ -29,14 +29,15 @@ test "other columns are ignored even if they share a heading, as two meal breaks
 
 test "a blank line is skipped however many cells it has" {
   text = "person,call,wrap,location\nBo,7:00,9:00,Stage\n{each(" ", ",,", ",,,,,")}\n"
-  expect parsed(text).shifts.size == 1
+  expect parsed(text).shifts.size == 1 and parsed(text).bad_lines == []
 }
 
 expect parsed("person,call,wrap,location\n").shifts == []
 
 test "an off line is skipped, whatever its location" {
   line = "Bo,{each("OFF", "off", " N/c ", "Hold")},{each("", " ")},{each("", "Stage", "Home")}"
-  expect parsed("person,call,wrap,location\n{line}\n").shifts == []
+  found = parsed("person,call,wrap,location\n{line}\n")
+  expect found.shifts == [] and found.bad_lines == []
 }
 
 type OtherHeading = role | meal | unnamed
@@ -86,7 +87,8 @@ fn TimeStyle.write(self, minute: Int) -> Text {
 
 // The call and the wrap that are read, in minutes since the sheet's day began, or none if refused.
 fn times_read(call: Str, wrap: Str) -> (Int, Int)? {
-  found = parsed("person,call,wrap,location\nBo,{call},{wrap},Stage") catch _ { return none }
+  found = parsed("person,call,wrap,location\nBo,{call},{wrap},Stage")
+  if not found.bad_lines.is_empty() { return none }
   midnight = date("2027-03-01").start_of_day().seconds() / 60 + 8 * 60
   (found.shifts[0].call.utc_minute - midnight, found.shifts[0].wrap.utc_minute - midnight)
 }
@@ -115,8 +117,8 @@ test "leaving the AM or PM off one of a line's times gets it refused, whatever t
   expect times_read(called, wrapped.cut(' ').0) is none
 }
 
-fn refusal(text: Str, day: Str = "2027-03-01") -> Text {
-  _ = parsed(text, day) catch BadSheet { reason } { return reason }
+fn refusal(text: Str) -> Text {
+  _ = parsed(text) catch BadSheet { reason } { return reason }
   "accepted"
 }
 
@@ -126,8 +128,23 @@ test refusal {
   "person,call,Call,wrap\n" => "there is more than one call column"
 }
 
+test "a fault in the CSV refuses the whole sheet, even after a bad line" {
+  start = "person,call,wrap,location\n{each("Bo,7:00,19:00,Stage", "Bo,7:00,TBD,Stage")}\n"
+  expect refusal(start + "\"Ann,7:00,19:00,Stage\n") == "a quote isn't closed, on line 3"
+  expect refusal(start + "Ann \"Red\" Lee,7:00,19:00,Stage\n").contains("a quote, on line 3")
+}
+
+// Expects the good lines around this one to be read.
 fn refusal_of_line(line: Str) -> Text {
-  refusal("person,call,wrap,location\nBo,7:00,19:00,Stage\n{line}\n")
+  found = parsed("person,call,wrap,location\nBo,7:00,19:00,Stage\n{line}\nCy,7:00,19:00,Stage\n")
+  [bad] = found.bad_lines else return "accepted"
+  expect found.shifts.map(shift => shift.person) == ["Bo", "Cy"] and bad.line == 3
+  bad.reason
+}
+
+test "a line's number counts blank lines, and the line breaks in cells above it" {
+  text = "person,call,wrap,location\n\nBo,7:00,19:00,\"Stage\n\"\nAnn,,,\nCy,,,"
+  expect parsed(text).bad_lines.map(bad => bad.line) == [5, 6]
 }
 
 test refusal_of_line {
@@ -144,7 +161,6 @@ test refusal_of_line {
   "Ann,7:00,19:00,Moon"    => "line 3: Moon isn't in the travel table"
   "Ann,7:00,19:00"         => "line 3: it has a different number of cells than the header"
   "Ann,7:00,19:00,Stage,4" => "line 3: it has a different number of cells than the header"
-  "\"Ann,7:00,19:00,Stage" => "a quote isn't closed, on line 3"
 }
 
 fn refusal_of_times(call: Str, wrap: Str) -> Text { refusal_of_line("Bo,{call},{wrap},Stage") }
@@ -191,7 +207,7 @@ test "times that have one meaning are read, whatever clock the other lines use" 
     == [360, 419, 330, 480, 240]
 }
 
-expect refusal("person,call,wrap,location\nAnn,18:00,6:00,Stage", "9999-12-31")
+expect parsed("person,call,wrap,location\nAnn,18:00,6:00,Stage", "9999-12-31").bad_lines[0].reason
   == "line 2: the shift ends after the year 9999"
 
 test date_in_name {

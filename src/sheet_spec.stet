@@ -2,19 +2,24 @@
 
 part of sheet
 
-// True if there's a shift for each line below the header that isn't blank or off, saying the same.
-pub spec fn has_lines_of(
-  shifts: [Shift],
-  text: Str,
-  date: time.Date,
-  production: Production,
-) -> Bool {
+// True if each line below the header that isn't blank or off gives the sheet either one shift that
+// says the same, or one bad line.
+pub spec fn has_lines_of(found: Sheet, text: Str, production: Production) -> Bool {
+  opaque
+  any lines: List<Line> {
+    are_lines_of(lines, text, found.date, production)
+      and found.shifts == lines.filter_map(line => line.shift())
+      and found.bad_lines == lines.filter_map(line => line.bad_line())
+  }
+}
+
+spec fn are_lines_of(found: [Line], text: Str, date: time.Date, production: Production) -> Bool {
   opaque
   table = csv.table_of(csv.without_bom(text, true), ',')
   header = table.first() else return false
   headings = header.map(heading => key_of(heading))
   are_read_from(
-    shifts,
+    found,
     table[1..].filter(line => is_filled(line) and not is_off_line(line, headings)),
     headings,
     date,
@@ -23,14 +28,34 @@ pub spec fn has_lines_of(
 }
 
 spec fn are_read_from(
-  shifts: [Shift],
+  found: [Line],
   lines: [List<List<u8>>],
   headings: [List<u8>],
   date: time.Date,
   production: Production,
 ) -> Bool {
-  shifts.size == lines.size
-    and every i, shift in shifts { is_read_from(shift, lines[i], headings, date, production) }
+  found.size == lines.size
+    and every i, line in found { is_line_from(line, lines[i], headings, date, production) }
+}
+
+spec fn is_line_from(
+  found: Line,
+  line: [List<u8>],
+  headings: [List<u8>],
+  date: time.Date,
+  production: Production,
+) -> Bool {
+  match found {
+    :good(shift) => is_read_from(shift, line, headings, date, production)
+    :bad(_) => true
+  }
+}
+
+spec fn is_on(line: Line, name: Str, date: time.Date) -> Bool {
+  match line {
+    :good(shift) => shift.sheet == name and shift.sheet_date == date
+    :bad(bad) => bad.sheet == name and bad.sheet_date == date
+  }
 }
 
 spec fn is_filled(line: [List<u8>]) -> Bool {

@@ -3,7 +3,7 @@
 import time
 import ./doubt
 import ./history { is_earlier }
-import ./sheet { Production, UnreadableSheet }
+import ./sheet { BadLine, Production, UnreadableSheet }
 import ./shift { Minutes, Shift }
 
 pub type Verdict =
@@ -14,7 +14,7 @@ pub type Verdict =
   | first_call
   // Another line has the same person and call time, and that one has the verdict.
   | repeat
-  // The lookup doesn't know the person, or an unreadable sheet could make the call a forced one.
+  // The lookup doesn't know the person, or a wrap that's missing could make the call a forced one.
   | unchecked
 
 // A call, and the rest that came before it. All lengths are in minutes.
@@ -24,9 +24,11 @@ pub type Turnaround {
   pub readonly previous: Shift?,
   pub readonly required: Minutes?,
   pub readonly is_repeat: Bool = false,
-  // The name of a sheet that couldn't be read, and may hold a later wrap than `previous`. If so,
-  // the real rest is shorter than `rest()`, and any shortfall is greater.
+  // The name of a sheet that may hold a later wrap than `previous`. If it does, the real rest is
+  // shorter than `rest()`, and any shortfall is greater.
   pub readonly missing_sheet: Text? = none,
+  // The number of the bad line on `missing_sheet`, or none if that whole sheet is unreadable.
+  pub readonly missing_line: Size? = none,
 } where not is_repeat or previous is none
 
 // Returns none for a first call or a repeat.
@@ -87,13 +89,9 @@ spec fn follows_last_return(turnaround: Turnaround, shifts: [Shift]) -> Bool {
   }
 }
 
-// True if no shift that the sheet could turn out to hold would change this call's rest.
-spec fn is_unaffected_by(
-  turnaround: Turnaround,
-  unreadable: UnreadableSheet,
-  production: Production,
-) -> Bool {
-  unreadable.date is some(date) and every other: Shift {
+// True if no shift that a sheet for this date could turn out to hold would change this call's rest.
+spec fn is_unaffected_by(turnaround: Turnaround, date: time.Date, production: Production) -> Bool {
+  every other: Shift {
     if sheet.could_be_on(other, date, production) and is_earlier(other, turnaround.shift) {
       turnaround.previous is some(previous)
         and other.wrap.utc_minute + other.travel <= previous.wrap.utc_minute + previous.travel
@@ -102,17 +100,20 @@ spec fn is_unaffected_by(
 }
 
 // True if the call is measured from the right shift. If it's passed as fine, or is flagged with no
-// missing sheet named, its rest would be the same however the unreadable sheets were corrected.
+// missing sheet named, its rest would be the same however the sheets were corrected.
 pub spec fn is_well_measured(
   turnaround: Turnaround,
   shifts: [Shift],
   unreadable: [UnreadableSheet],
+  bad_lines: [BadLine],
   production: Production,
 ) -> Bool {
   (turnaround.is_repeat or follows_last_return(turnaround, shifts))
     and if turnaround.verdict() is :rested | :first_call
         or (turnaround.verdict() is :forced(_) and turnaround.missing_sheet is none) {
-          every missing in unreadable { is_unaffected_by(turnaround, missing, production) }
+          (every missing in unreadable {
+            missing.date is some(date) and is_unaffected_by(turnaround, date, production)
+          }) and every bad in bad_lines { is_unaffected_by(turnaround, bad.sheet_date, production) }
         }
 }
 
@@ -120,6 +121,7 @@ pub spec fn is_well_measured(
 pub fn measure<E>(
   shifts: [Shift],
   unreadable: [UnreadableSheet],
+  bad_lines: [BadLine],
   production: Production,
   required_turnaround: readonly fn(Str, time.Date) -> Minutes? fails E,
 ) -> List<Turnaround> fails E {
@@ -136,7 +138,9 @@ pub fn measure<E>(
   }
 
   claim if succeeds {
-    every turnaround in result { is_well_measured(turnaround, shifts, unreadable, production) }
+    every turnaround in result {
+      is_well_measured(turnaround, shifts, unreadable, bad_lines, production)
+    }
   }
 
   claim if succeeds {
@@ -202,7 +206,7 @@ pub fn measure<E>(
     }
   }
 
-  gaps = unreadable.map(missing => doubt.gap_left_by(missing, production))
+  gaps = doubt.gaps_left_by(unreadable, bad_lines, production)
   var in_order = copy shifts
   in_order.sort_by_int(shift => shift.call.utc_minute)
   previous_shifts = history.previous_shifts(in_order)
@@ -225,8 +229,14 @@ pub fn measure<E>(
     }
 
     previous = previous_shifts[at].map(found => in_order[found])
-    missing_sheet = gaps.first_where(gap => gap.puts_in_doubt(previous, shift))?.name
-    turnarounds.push(Turnaround { shift, previous, required, missing_sheet })
+    cause = gaps.first_where(gap => gap.puts_in_doubt(previous, shift))
+    turnarounds.push(Turnaround {
+      shift,
+      previous,
+      required,
+      missing_sheet: cause?.sheet,
+      missing_line: cause?.line,
+    })
   }
 
   // The line that's judged is the one that flags a repeated call.

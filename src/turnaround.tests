@@ -33,7 +33,7 @@ test "a first call has no rest to measure" {
 // Everyone is due 600 minutes, and the farthest location is 45 minutes away.
 fn measured(shifts: [Shift], unreadable: [UnreadableSheet] = []) -> List<Turnaround> {
   travel = TravelTable([("Stage", 0), ("Ranch", 45)])
-  measure(shifts, unreadable, Production { travel, clocks: zone.Zone.new_utc() }, (_, _) => 600)
+  measure(shifts, unreadable, [], Production { travel, clocks: zone.Zone.new_utc() }, (_, _) => 600)
 }
 
 fn verdicts(shifts: [Shift]) -> List<Verdict> {
