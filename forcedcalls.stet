@@ -35,7 +35,8 @@ pub type Verdict = turnaround.Verdict
 // - `clocks` is the time zone that the sheets are written in.
 // - `required_turnaround` gets a name as a sheet spells it, less any extra spaces, and that sheet's
 //   date. It returns the minutes of rest that the person is due before that day's call, or none if
-//   it doesn't know them. If it fails, so does this call, and nothing has been written.
+//   it doesn't know them. It's also asked about the name on a bad line, which could be anybody's if
+//   that isn't known. If it fails, so does this call, and nothing has been written.
 pub fn write_reports<E>(
   sheets: grants.Readable,
   reports: grants.Writable,

@@ -479,7 +479,9 @@ fn model_report(season: Season, lines: [Line], day: Int, torn: [ShootDay?]) -> L
   on_sheets = lines.filter(line => not torn.has(line.day))
   bad = on_sheets.filter(line => line.is_refused())
   for line in bad {
-    if line.day == day { expected.push(["", "BAD LINE", "", "", "", sheet]) }
+    if line.day == day {
+      expected.push([line.person.name, "BAD LINE", "", "", "", sheet])
+    }
   }
 
   readable = on_sheets
@@ -488,7 +490,8 @@ fn model_report(season: Season, lines: [Line], day: Int, torn: [ShootDay?]) -> L
   for at, line in readable {
     if line.day != day { continue }
     var row: List<Text> = [line.person.name]
-    row.append(model_cells(season, readable, at, torn + bad.map(other => some(other.day))))
+    own_bad_days = bad.filter(other => other.person == line.person).map(other => some(other.day))
+    row.append(model_cells(season, readable, at, torn + own_bad_days))
     row.push("{season.date(line.call() / 1440)} {hours_and_minutes(line.call() % 1440)}")
     row.push(sheet)
     expected.push(row)

@@ -28,7 +28,11 @@ fn main() -> u8 {
   )
 
   for sheet in ledger.unreadable { Console.print("{sheet.name} is unreadable: {sheet.reason}") }
-  for bad in ledger.bad_lines { Console.print("{bad.sheet} has a bad line: {bad.reason}") }
+  for bad in ledger.bad_lines {
+    whose = bad.person else "anybody"
+    Console.print("{bad.sheet} has a bad line for {whose}: {bad.reason}")
+  }
+
   for day in ledger.days {
     for call in day.turnarounds {
       match call.verdict() {

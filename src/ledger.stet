@@ -33,11 +33,17 @@ spec fn has_its_shifts(day: Day, sheets: [Sheet]) -> Bool {
   )
 }
 
+// True if the lists differ only in that some of `kept` have lost their person.
+spec fn are_same_lines(kept: [BadLine], found: [BadLine]) -> Bool {
+  kept.size == found.size
+    and every i, bad in found { kept[i] == bad or kept[i] == BadLine { ..bad, person: none } }
+}
+
 // True if the ledger has all that was in the folder, and each call is measured against all of it.
 pub spec fn is_ledger_of(ledger: Ledger, contents: Contents, production: Production) -> Bool {
   shifts = contents.sheets.flat_map(found => found.shifts)
   ledger.unreadable == contents.unreadable
-    and ledger.bad_lines == contents.sheets.flat_map(found => found.bad_lines)
+    and are_same_lines(ledger.bad_lines, contents.sheets.flat_map(found => found.bad_lines))
     and has_each_date_once(ledger.days, contents)
     and every day in ledger.days {
       day.bad_lines == ledger.bad_lines.filter(bad => bad.sheet_date == day.date)
@@ -66,6 +72,16 @@ pub fn build<E>(
     }
   }
 
+  // A bad line belongs to the person that it names just if the lookup knows them on its date.
+  claim if succeeds {
+    every i, bad in contents.sheets.flat_map(found => found.bad_lines) {
+      if bad.person is some(person) {
+        required_turnaround(person, bad.sheet_date) returns due
+          and (result.bad_lines[i].person is none) == (due is none)
+      }
+    }
+  }
+
   // All the calls are measured together, and keep their order and their verdicts.
   claim if succeeds {
     any turnaround.measure(given, _, _, _, _) returned all {
@@ -76,7 +92,13 @@ pub fn build<E>(
   }
 
   shifts = contents.sheets.flat_map(found => found.shifts)
-  bad_lines = contents.sheets.flat_map(found => found.bad_lines)
+  bad_lines = contents.sheets.flat_map(found => found.bad_lines).map(bad => {
+    // A name that the lookup doesn't know may be anyone's, misspelled or in the wrong column.
+    is_known =
+      bad.person is some(person) and required_turnaround(person, bad.sheet_date) is not none
+    if is_known { bad } else { BadLine { ..bad, person: none } }
+  })
+
   turnarounds =
     turnaround.measure(shifts, contents.unreadable, bad_lines, production, required_turnaround)
   dates =

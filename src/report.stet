@@ -55,7 +55,7 @@ fn unreadable_row(sheet: UnreadableSheet) -> List<Text> {
 }
 
 fn bad_line_row(bad: BadLine) -> List<Text> {
-  ["", "BAD LINE", "", "", "", "", "", "", "", bad.sheet, bad.reason]
+  [bad.person else "", "BAD LINE", "", "", "", "", "", "", "", bad.sheet, bad.reason]
 }
 
 fn call_row(measured: Turnaround) -> List<Text> {

@@ -36,7 +36,8 @@ spec fn is_day_table(table: [List<Text>], day: Day, unreadable: [UnreadableSheet
       table[1 + i] == ["", "UNREADABLE", "", "", "", "", "", "", "", sheet.name, sheet.reason]
     })
     and (every i, bad in day.bad_lines {
-      table[first_bad + i] == ["", "BAD LINE", "", "", "", "", "", "", "", bad.sheet, bad.reason]
+      table[first_bad + i]
+        == [bad.person else "", "BAD LINE", "", "", "", "", "", "", "", bad.sheet, bad.reason]
     })
     and every i, measured in day.turnarounds { shows_call(table[first_call + i], measured) }
 }

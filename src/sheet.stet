@@ -20,8 +20,16 @@ pub type Sheet {
   claim every shift in @shifts { shift.sheet == @name and shift.sheet_date == @date }
   claim every bad in @bad_lines { bad.sheet == @name and bad.sheet_date == @date }
 
-// A line that couldn't be read, on a sheet that could. `reason` begins with the line's number.
-pub data BadLine { sheet: Text, sheet_date: time.Date, line: Size, reason: Text }
+// A line that couldn't be read, on a sheet that could.
+pub data BadLine {
+  sheet: Text,
+  sheet_date: time.Date,
+  line: Size,
+  // This is none if the line could be anybody's.
+  person: Text?,
+  // Begins with the line's number.
+  reason: Text,
+}
 
 // What's read from a line that isn't blank or off.
 type Line = good(Shift) | bad(BadLine)
@@ -158,11 +166,23 @@ fn parse_line(name: Str, date: time.Date, row: Row, production: Production) -> L
       sheet: name,
       sheet_date: date,
       line: row.line,
+      person: person_named(row),
       reason: "line {row.line}: {reason}",
     })
   }
 
   :good(shift)
+}
+
+// Returns none if the row may be about someone else. A missing comma can shift its cells, and a
+// line break in a cell may mean that a stray quote has swallowed other people's lines.
+fn person_named(row: Row) -> Text? {
+  claim result == only_person_on(row.cells, row.headings)
+
+  if row.cells.size != row.headings.size { return none }
+  if row.cells.any(text => text.has('\n') or text.has('\r')) { return none }
+  person = cell_text(row, "person")
+  if person.is_empty() { none } else { person }
 }
 
 fn parse_shift(name: Str, date: time.Date, row: Row, production: Production) -> Shift {

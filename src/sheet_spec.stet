@@ -47,8 +47,16 @@ spec fn is_line_from(
 ) -> Bool {
   match found {
     :good(shift) => is_read_from(shift, line, headings, date, production)
-    :bad(_) => true
+    :bad(bad) => bad.person == only_person_on(line, headings)
   }
+}
+
+spec fn only_person_on(line: [List<u8>], headings: [List<u8>]) -> Text? {
+  opaque
+  is_intact = line.size == headings.size
+    and every cell in line { not cell.has('\n') and not cell.has('\r') }
+  person = text_in(line, headings, "person")
+  if is_intact and person != "" { person } else { none }
 }
 
 spec fn is_on(line: Line, name: Str, date: time.Date) -> Bool {

@@ -113,7 +113,12 @@ pub spec fn is_well_measured(
         or (turnaround.verdict() is :forced(_) and turnaround.missing_sheet is none) {
           (every missing in unreadable {
             missing.date is some(date) and is_unaffected_by(turnaround, date, production)
-          }) and every bad in bad_lines { is_unaffected_by(turnaround, bad.sheet_date, production) }
+          })
+            and every bad in bad_lines {
+              if doubt.could_be_about(bad, turnaround.shift) {
+                is_unaffected_by(turnaround, bad.sheet_date, production)
+              }
+            }
         }
 }
 
@@ -229,7 +234,7 @@ pub fn measure<E>(
     }
 
     previous = previous_shifts[at].map(found => in_order[found])
-    cause = gaps.first_where(gap => gap.puts_in_doubt(previous, shift))
+    cause = gaps.cause_of_doubt(previous, shift)
     turnarounds.push(Turnaround {
       shift,
       previous,

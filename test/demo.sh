@@ -7,7 +7,7 @@ stet build demo/main.stet -o "$work/demo"
 
 "$work/demo" demo/sheets "$work/reports" > "$work/printed"
 diff - "$work/printed" <<END
-2027-03-15.csv has a bad line: line 2: the wrap is TBD, and not a time such as 19:30 or 7:30 PM
+2027-03-15.csv has a bad line for Ann Lee: line 2: the wrap is TBD, and not a time such as 19:30 or 7:30 PM
 2027-03-12 Ann Lee: 45 minutes short
 2027-03-13 Bo Diaz: 75 minutes short
 2027-03-14 Cy Park: 60 minutes short

@@ -5,7 +5,7 @@ import forcedcalls { Ledger, Minutes, TravelTable }
 import grants
 import io
 import system { FakeDisk }
-import /src/samples { los_angeles }
+import /src/samples { date, los_angeles }
 
 with Fs, Disk, FileInfo, FileControl = FakeDisk.new()
 
@@ -64,15 +64,85 @@ fn statuses() -> List<Text> {
   [2, 3, 4, 5].map(day => report(day).map(row => row[1]).join(" "))
 }
 
+test "a bad line puts only its own person in doubt" {
+  line = each("Bo,7:00,TBD,Stage 4", "Bo,O/C,,Stage 4", "Bo,OFF,19:00,Stage 4")
+  found = run_week([ann, line, cy])
+  expect report(2)[0][0] == "Bo" and report(2)[0][10].starts_with("line 3: ")
+  expect statuses() == ["BAD LINE ok ok", "ok UNCHECKED ok", "ok UNCHECKED ok", "ok ok ok"]
+
+  note = "a later wrap may be on line 3 of 2027-03-02.csv"
+  expect rows_of("Bo", 3) + rows_of("Bo", 4) == ["UNCHECKED,,2160,{note}", "UNCHECKED,,720,{note}"]
+  call = found.days[2].turnarounds[1]
+  expect call.missing_sheet == "2027-03-02.csv" and call.missing_line == 3
+  expect summary() == [
+    "2027-03-02.csv,BAD LINE,,,,,{found.bad_lines[0].reason}",
+    "turnaround-2027-03-01.csv,written,3,0,0,0,",
+    "turnaround-2027-03-02.csv,INCOMPLETE,2,0,0,0,",
+    "turnaround-2027-03-03.csv,written,3,0,1,0,",
+    "turnaround-2027-03-04.csv,written,3,0,1,0,",
+    "turnaround-2027-03-05.csv,written,3,0,0,0,",
+  ]
+}
+
+test "one run names every bad line, and judges the good lines beside them" {
+  found = run_week(["Ann,7:00,19:00,Moon", "Bo,1:30,19:00,Stage 4", "Cy,7:00,23:00,Stage 4"])
+  [first, second] = found.bad_lines else panic("there are two bad lines")
+  expect first == forcedcalls.BadLine {
+    sheet: "2027-03-02.csv",
+    sheet_date: date("2027-03-02"),
+    line: 2,
+    person: "Ann",
+    reason: "line 2: Moon isn't in the travel table",
+  }
+
+  expect second.line == 3 and second.person == "Bo" and second.reason.contains("25:30")
+  expect report(2)[..2].map(row => row.join(",")) == [
+    "Ann,BAD LINE,,,,,,,,2027-03-02.csv,{first.reason}",
+    "Bo,BAD LINE,,,,,,,,2027-03-02.csv,{second.reason}",
+  ]
+  expect summary()[..2] == found.bad_lines.map(bad => "2027-03-02.csv,BAD LINE,,,,,{bad.reason}")
+  expect rows_of("Cy", 3) + rows_of("Cy", 4) == ["FORCED,120,480,", "ok,,720,"]
+}
+
+test "a bad line is its person's however it's spelled, if the lookup knows that on its date" {
+  _ = run_week([ann, " BO ,7:00,TBD,Stage 4", cy])
+  known_on = each(2, 3)
+  _ = forcedcalls.write_reports(
+    grants.readable("sheets"),
+    grants.writable("reports"),
+    TravelTable([("Stage 4", 0)]),
+    los_angeles(),
+    (person, when) => if person == "BO" and when.day == known_on {
+      600
+    } else {
+      required_turnaround(person)
+    },
+  )
+
+  expect report(2)[0][0] == if known_on == 2 { "BO" } else { "" }
+  expect statuses()[1]
+    == if known_on == 2 { "ok UNCHECKED ok" } else { "UNCHECKED UNCHECKED UNCHECKED" }
+}
+
+test "a line break in a column that's ignored also makes a bad line anybody's" {
+  _ = run_week([])
+  text = "person,call,wrap,location,notes\nBo,7:00,TBD,Ranch,\"late\n{cy},\"\n"
+  Fs.write_file("sheets/2027-03-02.csv", text)
+  expect run().bad_lines.map(bad => bad.person) == [none]
+}
+
 test "a bad line that could be anybody's puts everyone in doubt" {
   line = each(
     "Bo,7:00,19:00",
     ",7:00,19:00,Stage 4",
     "7:00,Bo,19:00,Stage 4",
     "Bo,7:00,19:00,\"Moon\nBase\"",
+    "Bo,7:00,19:00,\"Moon\rBase\"",
+    "Beau,7:00,TBD,Stage 4",
   )
 
-  _ = run_week([ann, bo, "Cy,7:00,23:00,Stage 4", line])
+  found = run_week([ann, bo, "Cy,7:00,23:00,Stage 4", line])
+  expect found.bad_lines.map(bad => bad.person) == [none]
   expect report(2)[0][0] == "" and report(2)[0][10].starts_with("line 5: ")
   expect rows_of("Cy", 3) == ["FORCED,120,480,a later wrap may be on line 5 of 2027-03-02.csv"]
   expect statuses() == [
