@@ -1,7 +1,8 @@
-// Works out which calls are put in doubt by what couldn't be read.
+// Works out which calls are put in doubt by a wrap that couldn't be read, or hasn't come in.
 
 import time
 import ./clock_time
+import ./history
 import ./names
 import ./sheet { BadLine, Production, UnreadableSheet }
 import ./shift { Shift }
@@ -9,9 +10,12 @@ import ./shift { Shift }
 // Any shift on a sheet for `date` is between these two minutes, from its call until it's back.
 data Reach { date: time.Date, first_call: Int, last_return: Int }
 
-// An unreadable sheet, or a bad `line` of a sheet. It has no `reach` if it has no date, since it
-// could then hold any shift.
-pub data Gap { sheet: Text, line: Size?, reach: Reach? }
+// Where a wrap may be missing: on one line of a sheet, or anywhere on an unreadable one.
+pub data Cause { sheet: Text, line: Size? = none }
+
+// An unreadable sheet or a bad line. It has no `reach` if it has no date, since it could then hold
+// any shift.
+data Gap { cause: Cause, reach: Reach? }
 
 // The unreadable sheets come first in `anybodys`, so that a note names one if it can.
 pub type Gaps { anybodys: List<Gap>, by_person_key: Map<Text, List<Gap>> }
@@ -28,15 +32,14 @@ pub fn gaps_left_by(
   production: Production,
 ) -> Gaps {
   var anybodys = unreadable.map(missing => Gap {
-    sheet: missing.name,
-    line: none,
+    cause: Cause { sheet: missing.name },
     reach: missing.date.map(date => reach_of(date, production)),
   })
 
   var by_person_key = Map<Text, List<Gap>>(), reaches = Map<time.Date, Reach>()
   for bad in bad_lines {
     reach = reaches.get_or_insert_by(bad.sheet_date, () => reach_of(bad.sheet_date, production))
-    gap = Gap { sheet: bad.sheet, line: bad.line, reach }
+    gap = Gap { cause: Cause { sheet: bad.sheet, line: bad.line }, reach }
     match bad.person {
       some(person) => add_gap(edit by_person_key.get_or_insert(names.key(person), []), gap)
       none => add_gap(edit anybodys, gap)
@@ -53,17 +56,21 @@ fn add_gap(edit gaps: List<Gap>, take gap: Gap) {
 }
 
 // Returns the first gap that puts the call in doubt, when it's measured from `previous`.
-pub fn Gaps.cause_of_doubt(self, previous: Shift?, shift: Shift) -> Gap? {
-  if @anybodys.first_where(gap => gap.puts_in_doubt(previous, shift)) is some(gap) { return gap }
+pub fn Gaps.cause_of_doubt(self, previous: Shift?, shift: Shift) -> Cause? {
+  if @anybodys.first_where(gap => gap.puts_in_doubt(previous, shift)) is some(gap) {
+    return gap.cause
+  }
+
   own = try @by_person_key.get(shift.person_key)
-  own.first_where(gap => gap.puts_in_doubt(previous, shift))
+  own.first_where(gap => gap.puts_in_doubt(previous, shift))?.cause
 }
 
 fn reach_of(date: time.Date, production: Production) -> Reach {
   claim result.date == date
   claim every shift: Shift {
     if sheet.could_be_on(shift, date, production) {
-      result.first_call <= shift.call.utc_minute and shift.back_at() <= result.last_return
+      result.first_call <= shift.call.utc_minute
+        and if shift.back_at() is some(back) { back <= result.last_return }
     }
   }
 
@@ -79,5 +86,46 @@ fn Gap.puts_in_doubt(self, previous: Shift?, shift: Shift) -> Bool {
   earlier = previous else return true
 
   // A long shift on an older sheet can outlast a short one on a newer sheet.
-  reach.last_return > earlier.back_at() or reach.date >= min(earlier.sheet_date, shift.sheet_date)
+  not returns_at_or_after(earlier, reach.last_return)
+    or reach.date >= min(earlier.sheet_date, shift.sheet_date)
+}
+
+// True if `previous` is known to have got back to base at `minute` or later.
+fn returns_at_or_after(previous: Shift?, minute: Int) -> Bool {
+  previous?.back_at() is some(back) and back >= minute
+}
+
+// A line with no wrap yet, and the latest minute at which its person could be back at base.
+pub data OpenLine { shift: read Shift, last_return: Int }
+
+// Returns the line if it puts in doubt a later call that's measured from `previous`.
+pub fn OpenLine.cause_of_doubt(self, previous: Shift?) -> Cause? {
+  if returns_at_or_after(previous, @last_return) { return none }
+  Cause { sheet: @shift.sheet, line: @shift.line }
+}
+
+// For each shift, returns the person's earlier open line that allows the latest return. If that one
+// doesn't put the call in doubt, no other does.
+pub fn open_lines_before(shifts: [Shift], production: Production) -> List<OpenLine?> {
+  proved require every j in 0..shifts.size {
+    every i in 0..j { shifts[i].call.utc_minute <= shifts[j].call.utc_minute }
+  }
+
+  latest = last_returns(shifts, production)
+  history.previous_shifts(shifts, latest).map(previous => {
+    found = try previous
+    some(OpenLine { shift: shifts[found], last_return: latest[found] else panic("it's open") })
+  })
+}
+
+// Returns the latest return that each open line allows, and none for the other lines.
+fn last_returns(shifts: [Shift], production: Production) -> List<Int?> {
+  var last_wraps = Map<time.Date, Int>()
+  shifts.map(shift => {
+    if not shift.is_open() { return none }
+    date = shift.sheet_date
+    last_wrap =
+      last_wraps.get_or_insert_by(date, () => clock_time.extremes(date, production.clocks).1)
+    some(last_wrap + shift.travel)
+  })
 }

@@ -2,11 +2,24 @@
 
 import ./shift { Minutes, Shift }
 
+// True if `found` has a return, and `other` has none that's later.
+spec fn is_no_later(other: Int?, found: Int?) -> Bool {
+  found is some(last) and if other is some(back) { back <= last }
+}
+
 // True if `found` is the one among the first `end` shifts from which this person got back last.
-spec fn is_last_back(shifts: [Shift], end: Int, person_key: Str, found: Int) -> Bool {
-  0 <= found < end <= shifts.size and shifts[found].person_key == person_key and every j in 0..end {
-    if shifts[j].person_key == person_key { shifts[j].back_at() <= shifts[found].back_at() }
-  }
+spec fn is_last_back(
+  shifts: [Shift],
+  back_times: [Int?],
+  end: Int,
+  person_key: Str,
+  found: Int,
+) -> Bool {
+  0 <= found < end <= shifts.size == back_times.size
+    and shifts[found].person_key == person_key
+    and every j in 0..end {
+      if shifts[j].person_key == person_key { is_no_later(back_times[j], back_times[found]) }
+    }
 }
 
 // True if `other` is a shift of the same person's that began before `shift`.
@@ -14,34 +27,38 @@ pub spec fn is_earlier(other: Shift, shift: Shift) -> Bool {
   other.person_key == shift.person_key and other.call.utc_minute < shift.call.utc_minute
 }
 
-// True if `previous` is the earlier shift that the person got back from last, or they had none.
-spec fn is_previous(shifts: [Shift], shift: Shift, previous: Size?) -> Bool {
-  match previous {
+// True if `previous` is the earlier shift with the person's latest return, or none has a return.
+spec fn is_previous(shifts: [Shift], back_times: [Int?], shift: Shift, previous: Size?) -> Bool {
+  shifts.size == back_times.size and match previous {
     some(found) => found < shifts.size
       and is_earlier(shifts[found], shift)
-      and every other in shifts {
-        if is_earlier(other, shift) { other.back_at() <= shifts[found].back_at() }
+      and every j, other in shifts {
+        if is_earlier(other, shift) { is_no_later(back_times[j], back_times[found]) }
       }
-    none => every other in shifts { not is_earlier(other, shift) }
+    none => every j, other in shifts {
+      if is_earlier(other, shift) { back_times[j] is none }
+    }
   }
 }
 
-// Returns the position of the shift that each one's rest is measured from. Shifts can overlap, so
-// that's the one that the person got back from last, which needn't be the one that began last.
-pub fn previous_shifts(shifts: [Shift]) -> List<Size?> {
+// For each shift, returns the position of the person's earlier shift that they got back from last.
+// Shifts can overlap, so that needn't be the one that began last. `back_times` has the minute at
+// which each shift is back at base, or none to leave it out.
+pub fn previous_shifts(shifts: [Shift], back_times: [Int?]) -> List<Size?> {
+  proved require back_times.size == shifts.size
   proved require every j in 0..shifts.size {
     every i in 0..j { shifts[i].call.utc_minute <= shifts[j].call.utc_minute }
   }
 
   claim result.size == shifts.size
-  claim every i in 0..shifts.size { is_previous(shifts, shifts[i], result[i]) }
+  claim every i in 0..shifts.size { is_previous(shifts, back_times, shifts[i], result[i]) }
 
   var previous = List<Size?>(), last_back = Map<Text, Size>()
   for at, shift in shifts {
     invariant previous.size == at
-    invariant every i in 0..at { is_previous(shifts, shifts[i], previous[i]) }
-    invariant every key, found in last_back { is_last_back(shifts, at, key, found) }
-    invariant every j in 0..at { last_back.has(shifts[j].person_key) }
+    invariant every i in 0..at { is_previous(shifts, back_times, shifts[i], previous[i]) }
+    invariant every key, found in last_back { is_last_back(shifts, back_times, at, key, found) }
+    invariant every j in 0..at { back_times[j] is none or last_back.has(shifts[j].person_key) }
 
     found = last_back.get(shift.person_key)
     previous.push(match found {
@@ -50,7 +67,8 @@ pub fn previous_shifts(shifts: [Shift]) -> List<Size?> {
       else => found
     })
 
-    if found is some(j) and shifts[j].back_at() > shift.back_at() { continue }
+    back = back_times[at] else continue
+    if found is some(j) and back_times[j] is some(last) and last > back { continue }
     last_back[shift.person_key] = at
   }
 

@@ -69,7 +69,7 @@ fn call_row(measured: Turnaround) -> List<Text> {
     number_text(measured.rest()),
     number_text(measured.required),
     time_text(measured.shift.call),
-    measured.previous.map(previous => time_text(previous.wrap)) else "",
+    measured.previous?.wrap.map(time_text) else "",
     measured.previous?.location else "",
     number_text(measured.previous?.travel),
     measured.shift.sheet,
@@ -89,9 +89,11 @@ table status(verdict: Verdict) -> Str {
 }
 
 fn note(measured: Turnaround) -> Text {
-  if measured.is_repeat { return "another line has the same person and call time" }
   var notes = List<Text>()
-  if measured.required is none {
+  if measured.shift.is_open() { notes.push("no wrap yet") }
+  if measured.is_repeat {
+    notes.push("another line has the same person and call time")
+  } else if measured.required is none {
     notes.push("no required turnaround is known for this person")
   }
 
@@ -154,7 +156,9 @@ fn summary_row(day: Day, unreadable: [UnreadableSheet]) -> List<Text> {
   claim result.size == summary_columns.size and shows_day(result, day, unreadable)
 
   calls = day.turnarounds
-  is_incomplete = unreadable.any(sheet => could_be_for(sheet, day)) or not day.bad_lines.is_empty()
+  is_incomplete = unreadable.any(sheet => could_be_for(sheet, day))
+    or not day.bad_lines.is_empty()
+    or calls.any(call => call.shift.is_open())
   [
     day_name(day.date),
     if is_incomplete { "INCOMPLETE" } else { "written" },

@@ -103,6 +103,7 @@ spec fn shows_day(row: [Text], day: Day, unreadable: [UnreadableSheet]) -> Bool 
   opaque
   [file, status, calls, forced, unchecked, repeats, _] = row else return false
   is_incomplete = day.bad_lines.size > 0
+    or (any call in day.turnarounds { call.shift.wrap is none })
     or any sheet in unreadable { sheet.date is none or sheet.date == day.date }
   file == day_name(day.date)
     and status == (if is_incomplete { "INCOMPLETE" } else { "written" })

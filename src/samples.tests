@@ -24,6 +24,7 @@ pub fn shift_of(person: Str, call: Int, wrap: Int, travel: Minutes = 0) -> Shift
     person_key: person,
     sheet: "{sheet_date}.csv",
     sheet_date,
+    line: 2,
     call: march(call),
     wrap: march(wrap),
     location: "Ranch",

@@ -7,7 +7,7 @@ import time
 import zone
 import ./clock_time { SheetMinute }
 import ./names
-import ./shift { Shift }
+import ./shift { Minutes, Shift }
 import ./travel { TravelTable }
 
 pub type Sheet {
@@ -32,10 +32,10 @@ pub data BadLine {
 }
 
 // What's read from a line that isn't blank or off.
-type Line = good(Shift) | bad(BadLine)
+type Line = call(Shift) | bad(BadLine)
 
 fn Line.shift(self) -> Shift? {
-  if self is :good(shift) { shift } else { none }
+  if self is :call(shift) { shift } else { none }
 }
 
 fn Line.bad_line(self) -> BadLine? {
@@ -64,7 +64,7 @@ pub spec fn could_be_on(shift: Shift, date: time.Date, production: Production) -
   (any minute: SheetMinute {
     clock_time.locate(:call, date, minute, production.clocks) == shift.call
   })
-    and (any minute: SheetMinute {
+    and (shift.wrap is none or any minute: SheetMinute {
       clock_time.locate(:wrap, date, minute, production.clocks) == shift.wrap
     })
     and shift.travel <= production.travel.longest()
@@ -171,7 +171,7 @@ fn parse_line(name: Str, date: time.Date, row: Row, production: Production) -> L
     })
   }
 
-  :good(shift)
+  :call(shift)
 }
 
 // Returns none if the row may be about someone else. A missing comma can shift its cells, and a
@@ -198,30 +198,49 @@ fn parse_shift(name: Str, date: time.Date, row: Row, production: Production) -> 
   person = cell(row, "person")
   call = time_cell(row, "call")
   check_night(call)
-  written_wrap = time_cell(row, "wrap")
-  check_am_or_pm(call, written_wrap)
-  check_am_or_pm(written_wrap, call)
-  wrap = clock_time.wrap_after(call.minute, written_wrap.minute)
-    else fail BadSheet { reason: "the wrap isn't after the call" }
-  location = cell(row, "location")
-  travel = production.travel.minutes_from(location)
-    else fail BadSheet { reason: "{location} isn't in the travel table" }
+  wrap = wrap_minute(row, call)
+  (location, travel) = location_and_travel(row, production) catch BadSheet { reason } {
+    // A reason begins with the line's first fault, and on a bad line a blank wrap counts as one.
+    fail BadSheet { reason: if wrap is none { "the wrap is blank, and {reason}" } else { reason } }
+  }
 
-  (some(called), some(wrapped)) = (
-    clock_time.locate(:call, date, call.minute, production.clocks),
-    clock_time.locate(:wrap, date, wrap, production.clocks),
-  ) else fail BadSheet { reason: "the shift ends after the year 9999" }
+  too_late = "the shift ends after the year 9999"
+  called = clock_time.locate(:call, date, call.minute, production.clocks)
+    else fail BadSheet { reason: too_late }
+  wrapped = wrap.map(
+    minute => clock_time.locate(:wrap, date, minute, production.clocks)
+      else fail BadSheet { reason: too_late }
+  )
 
   Shift {
     person,
     person_key: names.key(person),
     sheet: name,
     sheet_date: date,
+    line: row.line,
     call: called,
     wrap: wrapped,
     location,
     travel,
   }
+}
+
+// Returns none if the wrap is blank.
+fn wrap_minute(row: Row, call: TimeCell) -> SheetMinute? {
+  if cell_text(row, "wrap").is_empty() { return none }
+  written = time_cell(row, "wrap")
+  check_am_or_pm(call, written)
+  check_am_or_pm(written, call)
+  wrap = clock_time.wrap_after(call.minute, written.minute)
+    else fail BadSheet { reason: "the wrap isn't after the call" }
+  wrap
+}
+
+fn location_and_travel(row: Row, production: Production) -> (Text, Minutes) {
+  location = cell(row, "location")
+  travel = production.travel.minutes_from(location)
+    else fail BadSheet { reason: "{location} isn't in the travel table" }
+  (location, travel)
 }
 
 fn cell_text(row: Row, column: Str) -> Text {

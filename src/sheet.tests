@@ -5,6 +5,10 @@ fn parsed(text: Str, day: Str = "2027-03-01") -> Sheet {
   parse("{day}.csv", date(day), text, Production { travel, clocks: los_angeles() })
 }
 
+fn length_of(shift: Shift) -> Int {
+  (shift.wrap else panic("it has a wrap")).utc_minute - shift.call.utc_minute
+}
+
 test "a sheet is read as a spreadsheet saves it" {
   text = "\u{feff}Role, Location ,PERSON,Call,Wrap\r\n"
     + "Grip,ranch,\"Lee,  Ann\",6:00 PM,4:30 AM\r\n,,,,\r\n\r\n"
@@ -12,9 +16,10 @@ test "a sheet is read as a spreadsheet saves it" {
   [ann, bo] = parsed(text).shifts else panic("there are two lines")
   expect (ann.person, ann.person_key, ann.location, ann.travel)
     == ("Lee, Ann", "lee, ann", "ranch", 45)
-  expect ann.call.local.date == date("2027-03-01") and ann.wrap.local.date == date("2027-03-02")
-  expect ann.wrap.utc_minute - ann.call.utc_minute == 630
-  expect (bo.person, bo.travel, bo.wrap.utc_minute - bo.call.utc_minute) == ("Bo", 0, 720)
+  expect ann.call.local.date == date("2027-03-01") and ann.wrap?.local.date == date("2027-03-02")
+  expect length_of(ann) == 630
+  expect (bo.person, bo.travel, length_of(bo)) == ("Bo", 0, 720)
+  expect (ann.line, bo.line) == (2, 5)
 }
 
 test "every line is a shift, even one that's the same as the last or has no line ending" {
@@ -24,7 +29,7 @@ test "every line is a shift, even one that's the same as the last or has no line
 
 test "other columns are ignored even if they share a heading, as two meal breaks' do" {
   text = "person,call,out,in,out,in,wrap,location\nBo,7:00,13:00,13:30,19:00,19:30,22:00,Stage\n"
-  expect parsed(text).shifts.map(shift => shift.wrap.local.time.hour) == [22]
+  expect parsed(text).shifts.map(shift => shift.wrap?.local.time.hour) == [22]
 }
 
 test "a blank line is skipped however many cells it has" {
@@ -66,7 +71,13 @@ test "a sheet says the same however it's laid out" (changes: List<Relayout>) {
     }
   }
 
-  expect parsed(lines.join("\n")).shifts == parsed(plain).shifts
+  // Only the lines' numbers change.
+  expected = parsed(plain).shifts.map(shift => {
+    at = lines.find_where(line => line.contains(shift.person)) else panic("no line was removed")
+    Shift { ..shift, line: at + 1 }
+  })
+
+  expect parsed(lines.join("\n")).shifts == expected
 }
 
 // In minutes since the sheet's day began. A night shoot can call someone as late as 2:59 AM.
@@ -90,7 +101,8 @@ fn times_read(call: Str, wrap: Str) -> (Int, Int)? {
   found = parsed("person,call,wrap,location\nBo,{call},{wrap},Stage")
   if not found.bad_lines.is_empty() { return none }
   midnight = date("2027-03-01").start_of_day().seconds() / 60 + 8 * 60
-  (found.shifts[0].call.utc_minute - midnight, found.shifts[0].wrap.utc_minute - midnight)
+  called = found.shifts[0].call.utc_minute - midnight
+  (called, called + length_of(found.shifts[0]))
 }
 
 test "however a shift is written, it's read as it was worked or else refused" (
@@ -151,7 +163,9 @@ test refusal_of_line {
   " ,7:00,19:00,Stage"     => "line 3: the person is blank"
   ",,,Stage"               => "line 3: the person is blank"
   "Ann,,,"                 => "line 3: the call is blank"
-  "Ann,7:00,,Stage"        => "line 3: the wrap is blank"
+  "Ann,7:00,,Stage"        => "accepted"
+  "Ann,7:00,,Moon"         => "line 3: the wrap is blank, and Moon isn't in the travel table"
+  "Ann,7:00,,"             => "line 3: the wrap is blank, and the location is blank"
   "Ann,O/C,19:00,Stage"    => "line 3: the call is O/C, and not a time such as 19:30 or 7:30 PM"
   "Ann,O/C,,Stage"         => "line 3: the call is O/C, and not a time such as 19:30 or 7:30 PM"
   "Ann,OFF,19:00,Stage"    => "line 3: the call is OFF, and not a time such as 19:30 or 7:30 PM"
@@ -197,14 +211,15 @@ test refusal_of_times {
   "7:00am", "7:00"     => "line 3: the wrap is 7:00, which needs AM or PM since the call has one"
 }
 
+expect refusal_of_times("1:30", "").contains("write it as 25:30 ")
+
 // This line breaks both rules.
 expect refusal_of_times("1:30", "6:00 AM").contains("write it as 25:30 ")
 
 test "times that have one meaning are read, whatever clock the other lines use" {
   times = ["7:00 AM,13:00", "6:00 PM,0:59", "24:30,6:00 AM", "18:00,2:00 AM", "7:00,11:00"]
   text = "person,call,wrap,location\n" + times.map(pair => "Bo,{pair},Stage").join("\n")
-  expect parsed(text).shifts.map(shift => shift.wrap.utc_minute - shift.call.utc_minute)
-    == [360, 419, 330, 480, 240]
+  expect parsed(text).shifts.map(length_of) == [360, 419, 330, 480, 240]
 }
 
 expect parsed("person,call,wrap,location\nAnn,18:00,6:00,Stage", "9999-12-31").bad_lines[0].reason

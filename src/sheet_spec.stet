@@ -46,7 +46,7 @@ spec fn is_line_from(
   production: Production,
 ) -> Bool {
   match found {
-    :good(shift) => is_read_from(shift, line, headings, date, production)
+    :call(shift) => is_read_from(shift, line, headings, date, production)
     :bad(bad) => bad.person == only_person_on(line, headings)
   }
 }
@@ -61,7 +61,7 @@ spec fn only_person_on(line: [List<u8>], headings: [List<u8>]) -> Text? {
 
 spec fn is_on(line: Line, name: Str, date: time.Date) -> Bool {
   match line {
-    :good(shift) => shift.sheet == name and shift.sheet_date == date
+    :call(shift) => shift.sheet == name and shift.sheet_date == date
     :bad(bad) => bad.sheet == name and bad.sheet_date == date
   }
 }
@@ -105,13 +105,16 @@ spec fn is_read_from(
     and text_in(line, headings, "location") == shift.location
     and production.travel.minutes_from(shift.location) == shift.travel
     and time_in(line, headings, "call") is some(call)
-    and time_in(line, headings, "wrap") is some(written)
     and is_on_one_night(call)
-    and is_on_one_clock(call, line, headings, "call", "wrap")
-    and is_on_one_clock(written, line, headings, "wrap", "call")
-    and clock_time.wrap_after(call, written) is some(wrap)
     and clock_time.locate(:call, date, call, production.clocks) == shift.call
-    and clock_time.locate(:wrap, date, wrap, production.clocks) == shift.wrap
+    and match shift.wrap {
+      none => text_in(line, headings, "wrap") == ""
+      some(wrapped) => time_in(line, headings, "wrap") is some(written)
+        and is_on_one_clock(call, line, headings, "call", "wrap")
+        and is_on_one_clock(written, line, headings, "wrap", "call")
+        and clock_time.wrap_after(call, written) is some(wrap)
+        and clock_time.locate(:wrap, date, wrap, production.clocks) == wrapped
+    }
 }
 
 // A sheet's night runs to 26:59. A call has one meaning if the same time a day later is past that.

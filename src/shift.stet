@@ -18,12 +18,18 @@ pub data Shift {
   person_key: Text,
   sheet: Text,
   sheet_date: time.Date,
+  // The line's number in its file.
+  line: Size,
   call: ShiftTime,
-  wrap: ShiftTime,
+  // This is none on an open line.
+  wrap: ShiftTime?,
   location: Text,
   // From the location back to base.
   travel: Minutes,
 }
 
-// The minute at which the person is back at base, and their rest begins.
-pub fn Shift.back_at(self) -> Int { @wrap.utc_minute + @travel }
+// True if the line has no wrap yet.
+pub fn Shift.is_open(self) -> Bool { @wrap is none }
+
+// The minute at which the person is back at base, and their rest begins. It's none if that's open.
+pub fn Shift.back_at(self) -> Int? { (try @wrap).utc_minute + @travel }

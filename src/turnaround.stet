@@ -1,6 +1,7 @@
 // Measures the rest before each call, and decides whether the call was forced.
 
 import time
+import ./clock_time { SheetMinute }
 import ./doubt
 import ./history { is_earlier }
 import ./sheet { BadLine, Production, UnreadableSheet }
@@ -20,26 +21,30 @@ pub type Verdict =
 // A call, and the rest that came before it. All lengths are in minutes.
 pub type Turnaround {
   pub readonly shift: Shift,
-  // The shift that the person was resting from.
+  // The shift that the person was resting from. It's never an open one.
   pub readonly previous: Shift?,
   pub readonly required: Minutes?,
   pub readonly is_repeat: Bool = false,
   // The name of a sheet that may hold a later wrap than `previous`. If it does, the real rest is
   // shorter than `rest()`, and any shortfall is greater.
   pub readonly missing_sheet: Text? = none,
-  // The number of the bad line on `missing_sheet`, or none if that whole sheet is unreadable.
+  // The number of the bad or open line on `missing_sheet`, or none if that whole sheet is
+  // unreadable.
   pub readonly missing_line: Size? = none,
-} where not is_repeat or previous is none
+} where previous is none or (not is_repeat and previous?.wrap is not none)
 
-// Returns none for a first call or a repeat.
+// The minute at which the person is back at base, if the shift has a wrap.
+spec fn return_of(shift: Shift) -> Int? { (try shift.wrap).utc_minute + shift.travel }
+
+// Returns none for a repeat, or if there's no earlier wrap to measure from.
 pub fn Turnaround.rest(self) -> Int? {
   claim (result is none) == (@previous is none)
   claim if result is some(rest) and @previous is some(previous) {
-    rest == max(0, @shift.call.utc_minute - (previous.wrap.utc_minute + previous.travel))
+    return_of(previous) is some(back) and rest == max(0, @shift.call.utc_minute - back)
   }
 
-  previous = try @previous
-  max(0, @shift.call.utc_minute - previous.back_at())
+  back = try @previous?.back_at()
+  max(0, @shift.call.utc_minute - back)
 }
 
 pub fn Turnaround.verdict(self) -> Verdict {
@@ -63,7 +68,7 @@ pub fn Turnaround.verdict(self) -> Verdict {
 
   // Someone who is called while still working or on the road is owed the whole turnaround.
   claim if @previous is some(previous) and @required is some(required) and required > 0 {
-    if @shift.call.utc_minute <= previous.wrap.utc_minute + previous.travel {
+    if return_of(previous) is some(back) and @shift.call.utc_minute <= back {
       result == :forced(required)
     }
   }
@@ -75,32 +80,45 @@ pub fn Turnaround.verdict(self) -> Verdict {
   if @previous is none { :first_call } else { :rested }
 }
 
-// True if the rest is measured from the person's last return to base, or they have had none.
+// True if a return to base at `minute` would leave the call's rest as it is.
+spec fn is_measured_past(turnaround: Turnaround, minute: Int) -> Bool {
+  turnaround.previous is some(previous) and return_of(previous) is some(back) and minute <= back
+}
+
+// True if the rest is measured from the person's last known return to base, or they have had none.
 spec fn follows_last_return(turnaround: Turnaround, shifts: [Shift]) -> Bool {
-  match turnaround.previous {
-    some(previous) => shifts.has(previous)
-      and is_earlier(previous, turnaround.shift)
-      and every other in shifts {
-        if is_earlier(other, turnaround.shift) {
-          other.wrap.utc_minute + other.travel <= previous.wrap.utc_minute + previous.travel
-        }
+  (if turnaround.previous is some(previous) {
+    shifts.has(previous) and is_earlier(previous, turnaround.shift)
+  })
+    and every other in shifts {
+      if is_earlier(other, turnaround.shift) and return_of(other) is some(back) {
+        is_measured_past(turnaround, back)
       }
-    none => every other in shifts { not is_earlier(other, turnaround.shift) }
-  }
+    }
 }
 
 // True if no shift that a sheet for this date could turn out to hold would change this call's rest.
 spec fn is_unaffected_by(turnaround: Turnaround, date: time.Date, production: Production) -> Bool {
   every other: Shift {
-    if sheet.could_be_on(other, date, production) and is_earlier(other, turnaround.shift) {
-      turnaround.previous is some(previous)
-        and other.wrap.utc_minute + other.travel <= previous.wrap.utc_minute + previous.travel
+    if sheet.could_be_on(other, date, production)
+        and is_earlier(other, turnaround.shift)
+        and return_of(other) is some(back) {
+      is_measured_past(turnaround, back)
+    }
+  }
+}
+
+// True if no wrap that could be filled in on the open line would change this call's rest.
+spec fn is_unaffected_by_wrap(turnaround: Turnaround, open: Shift, production: Production) -> Bool {
+  turnaround.previous is not none and every minute: SheetMinute {
+    if clock_time.locate(:wrap, open.sheet_date, minute, production.clocks) is some(wrap) {
+      is_measured_past(turnaround, wrap.utc_minute + open.travel)
     }
   }
 }
 
 // True if the call is measured from the right shift. If it's passed as fine, or is flagged with no
-// missing sheet named, its rest would be the same however the sheets were corrected.
+// missing sheet named, its rest would be the same however the sheets were corrected or filled in.
 pub spec fn is_well_measured(
   turnaround: Turnaround,
   shifts: [Shift],
@@ -114,6 +132,11 @@ pub spec fn is_well_measured(
           (every missing in unreadable {
             missing.date is some(date) and is_unaffected_by(turnaround, date, production)
           })
+            and (every open in shifts {
+              if open.wrap is none and is_earlier(open, turnaround.shift) {
+                is_unaffected_by_wrap(turnaround, open, production)
+              }
+            })
             and every bad in bad_lines {
               if doubt.could_be_about(bad, turnaround.shift) {
                 is_unaffected_by(turnaround, bad.sheet_date, production)
@@ -172,8 +195,10 @@ pub fn measure<E>(
   claim if succeeds {
     every line in result {
       every other in shifts {
-        if line.required is some(required) and is_earlier(other, line.shift) {
-          rest = max(0, line.shift.call.utc_minute - (other.wrap.utc_minute + other.travel))
+        if line.required is some(required)
+            and is_earlier(other, line.shift)
+            and return_of(other) is some(back) {
+          rest = max(0, line.shift.call.utc_minute - back)
           rest >= required or any judged in result {
             history.is_same_call(judged.shift, line.shift)
               and judged.verdict() is :forced(short)
@@ -191,8 +216,8 @@ pub fn measure<E>(
           and turnaround.required is some(required)
           and required > 0 {
         every other in shifts {
-          if is_earlier(other, turnaround.shift) {
-            other.wrap.utc_minute + other.travel + required <= turnaround.shift.call.utc_minute
+          if is_earlier(other, turnaround.shift) and return_of(other) is some(back) {
+            back + required <= turnaround.shift.call.utc_minute
           }
         }
       }
@@ -214,7 +239,8 @@ pub fn measure<E>(
   gaps = doubt.gaps_left_by(unreadable, bad_lines, production)
   var in_order = copy shifts
   in_order.sort_by_int(shift => shift.call.utc_minute)
-  previous_shifts = history.previous_shifts(in_order)
+  previous_shifts = history.previous_shifts(in_order, in_order.map(shift => shift.back_at()))
+  open_lines = doubt.open_lines_before(in_order, production)
   due = in_order.map(shift => required_turnaround(shift.person, shift.sheet_date))
   judged_lines = history.judged_lines(in_order, due)
 
@@ -234,7 +260,7 @@ pub fn measure<E>(
     }
 
     previous = previous_shifts[at].map(found => in_order[found])
-    cause = gaps.cause_of_doubt(previous, shift)
+    cause = gaps.cause_of_doubt(previous, shift) else open_lines[at]?.cause_of_doubt(previous)
     turnarounds.push(Turnaround {
       shift,
       previous,

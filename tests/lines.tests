@@ -183,3 +183,58 @@ test "bad lines follow the unreadable sheets, by sheet and line, and a note name
   expect rows_of("Ann", 2)
     == ["UNCHECKED,,720,a later wrap may be on 2027-03-02 C.csv (unreadable)"]
 }
+
+test "tomorrow's calls are judged before their wraps come in" {
+  set_sheet(1, ["Ann,7:00,19:00,Ranch", bo])
+  set_sheet(2, ["Ann,7:00,,Stage 4", "Bo,7:00,,Stage 4", "Cy,7:00, ,Stage 4"])
+  expect run().days.map(day => day.turnarounds.count(call => call.shift.is_open())) == [0, 3]
+  expect rows_of("Ann", 2) + rows_of("Bo", 2) + rows_of("Cy", 2)
+    == ["FORCED,45,675,no wrap yet", "ok,,720,no wrap yet", "first call,,,no wrap yet"]
+  expect summary() == [
+    "turnaround-2027-03-01.csv,written,2,0,0,0,", "turnaround-2027-03-02.csv,INCOMPLETE,3,1,0,0,",
+  ]
+}
+
+test "an open line puts only its own person's later calls in doubt" {
+  found = run_week([ann, "Bo,7:00,,Stage 4", cy])
+  expect statuses() == ["ok ok ok", "ok UNCHECKED ok", "ok UNCHECKED ok", "ok ok ok"]
+  expect rows_of("Bo", 3) == ["UNCHECKED,,2160,a later wrap may be on line 3 of 2027-03-02.csv"]
+  call = found.days[2].turnarounds[1]
+  expect call.missing_sheet == "2027-03-02.csv" and call.missing_line == 3
+}
+
+// Bo's status and rest at 10:00 on 4 March, after an open line on the 2nd and this wrap on the 3rd.
+fn after_open_line(location: Str, wrap: Str) -> Text {
+  _ = run_week([ann, "Bo,7:00,,{location}", cy])
+  set_sheet(3, [ann, "Bo,7:00,{wrap},Stage 4", cy])
+  set_sheet(4, [ann, "Bo,10:00,19:00,Stage 4", cy])
+  _ = run()
+  report(4)[2][1..4].join(",")
+}
+
+test after_open_line {
+  "Stage 4", "23:59" => "ok,,601"
+  "Stage 4", "23:58" => "UNCHECKED,,602"
+  "Ranch", "23:59"   => "UNCHECKED,,601"
+  "Ranch", "24:30"   => "FORCED,30,570"
+}
+
+test "an open line is judged beside the same person's other line, and counts even as a repeat" {
+  (call, judged) = each(
+    ("13:00", "FORCED,540,60,no wrap yet"),
+    ("7:00", "REPEAT,,,no wrap yet; another line has the same person and call time"),
+  )
+
+  _ = run_week([ann, "Bo,7:00,12:00,Stage 4", cy, "Bo,{call},,Stage 4"])
+  expect rows_of("Bo", 2) == ["ok,,720,", judged]
+  expect summary()[1].starts_with("turnaround-2027-03-02.csv,INCOMPLETE,4,")
+  expect rows_of("Bo", 3) == ["UNCHECKED,,1140,a later wrap may be on line 5 of 2027-03-02.csv"]
+}
+
+test "a call after an open line isn't a first call, and an unknown name's doubts nobody else" {
+  set_sheet(1, ["Bo,7:00,,Stage 4", "Zed,7:00,,Stage 4"])
+  set_sheet(9, [ann, bo])
+  _ = run()
+  expect rows_of("Ann", 9) + rows_of("Bo", 9)
+    == ["first call,,,", "UNCHECKED,,,a later wrap may be on line 2 of 2027-03-01.csv"]
+}
