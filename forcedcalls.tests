@@ -374,7 +374,17 @@ table Season | first_day: Str {
   fall       | "2027-11-05"
 }
 
-data Line { person: Person, day: ShootDay, start: QuarterHour, length: ShiftLength, place: Place }
+// How a line is written down, whatever was worked.
+type Form = whole | no_wrap | off | bad_wrap | bad_place | misspelled_and_bad
+
+data Line {
+  person: Person,
+  day: ShootDay,
+  start: QuarterHour,
+  length: ShiftLength,
+  place: Place,
+  form: Form = :whole,
+}
 
 // The day of each sheet that can't be read, or none for a stray file with no date.
 type TornSheets = List<ShootDay?> where it.size <= 2
@@ -386,6 +396,36 @@ fn Line.wrap(self) -> Int { min(@call() + @length, @day * 1440 + 2879) }
 
 // A call from 0:00 to 2:59 makes a bad line.
 fn Line.is_refused(self) -> Bool { @start * 15 <= 2 * 60 + 59 }
+
+fn Line.is_bad(self) -> Bool {
+  match @form {
+    :whole | :no_wrap => @is_refused()
+    :off => false
+    :bad_wrap | :bad_place | :misspelled_and_bad => true
+  }
+}
+
+fn Line.is_call(self) -> Bool { @form is not :off and not @is_bad() }
+
+fn Line.is_anybodys(self) -> Bool { @form is :misspelled_and_bad }
+
+fn Line.text(self) -> Text {
+  (name, place) = (@person.name, @place.name)
+  (call, wrap) = (hours_and_minutes(@start * 15), hours_and_minutes(@wrap() % 1440))
+  match @form {
+    :whole => "{name},{call},{wrap},{place}"
+    :no_wrap => "{name},{call},,{place}"
+    :off => "{name},OFF,,{place}"
+    :bad_wrap => "{name},{call},TBD,{place}"
+    :bad_place => "{name},{call},{wrap},Moon"
+    :misspelled_and_bad => "{name}x,{call},TBD,{place}"
+  }
+}
+
+// Writes out whole each line whose form isn't among those that are kept.
+fn keeping_forms(lines: [Line], kept: [Form]) -> List<Line> {
+  lines.map(line => if kept.has(line.form) { line } else { Line { ..line, form: :whole } })
+}
 
 // Rewrites a refused call from 24:00 on, as one in the night after its sheet's date, or else in the
 // night before. The shoot's first day has no sheet before it.
@@ -431,11 +471,7 @@ fn add_shoot(season: Season, lines: [Line], torn: [ShootDay?]) {
   io.make_folders("sheets")
   if torn.has(none) { add_sheet("stray.csv", []) }
   for day in 0..4 {
-    var written = lines.filter(line => line.day == day).map(line => {
-      call = hours_and_minutes(line.start * 15)
-      "{line.person.name},{call},{hours_and_minutes(line.wrap() % 1440)},{line.place.name}"
-    })
-
+    var written = lines.filter(line => line.day == day).map(line => line.text())
     if torn.has(day) { written.push(torn_line) }
     if has_sheet(day, lines, torn) { add_sheet("{season.date(day)}.csv", written) }
   }
@@ -444,15 +480,21 @@ fn add_shoot(season: Season, lines: [Line], torn: [ShootDay?]) {
 fn saved_table(name: Str) -> List<List<Text>> { csv.rows(io.read_text("reports/{name}"), ',')[1..] }
 
 // The status, shortfall and rest that SPEC.md and NOTES.md ask for, worked out the slow way.
-// `lines` are the readable ones, in order of call time. `torn` has the days that may hide a shift.
+// `lines` are the calls, in order of call time. `torn` has the days that may hide a shift.
 fn model_cells(season: Season, lines: [Line], at: Size, torn: [ShootDay?]) -> List<Text> {
   line = lines[at]
   call = season.called(line)
   earlier = lines[..at].filter(other => other.person == line.person)
   if earlier.any(other => season.called(other) == call) { return ["REPEAT", "", ""] }
 
-  previous = earlier.sorted_by(other => season.back(other)).last()
-  is_in_doubt = torn.any(torn_day => {
+  previous =
+    earlier.filter(other => other.form is :whole).sorted_by(other => season.back(other)).last()
+  is_after_open_line = earlier.filter(other => other.form is :no_wrap).any(open => {
+    known = previous else return true
+    season.back(Line { ..open, start: 191, length: 14 }) > season.back(known)
+  })
+
+  is_in_doubt = is_after_open_line or torn.any(torn_day => {
     day = torn_day else return true
     if day * 1440 > line.call() { return false }
     known = previous else return true
@@ -477,21 +519,29 @@ fn model_report(season: Season, lines: [Line], day: Int, torn: [ShootDay?]) -> L
   if torn.has(none) { expected.push(["", "UNREADABLE", "", "", "", "stray.csv"]) }
 
   on_sheets = lines.filter(line => not torn.has(line.day))
-  bad = on_sheets.filter(line => line.is_refused())
+  bad = on_sheets.filter(line => line.is_bad())
   for line in bad {
     if line.day == day {
-      expected.push([line.person.name, "BAD LINE", "", "", "", sheet])
+      expected.push([
+        if line.is_anybodys() { "" } else { line.person.name },
+        "BAD LINE",
+        "",
+        "",
+        "",
+        sheet,
+      ])
     }
   }
 
-  readable = on_sheets
-    .filter(line => not line.is_refused())
-    .sorted_by(line => (season.called(line), line.day))
+  readable =
+    on_sheets.filter(line => line.is_call()).sorted_by(line => (season.called(line), line.day))
   for at, line in readable {
     if line.day != day { continue }
     var row: List<Text> = [line.person.name]
-    own_bad_days = bad.filter(other => other.person == line.person).map(other => some(other.day))
-    row.append(model_cells(season, readable, at, torn + own_bad_days))
+    bad_days = bad
+      .filter(other => other.is_anybodys() or other.person == line.person)
+      .map(other => some(other.day))
+    row.append(model_cells(season, readable, at, torn + bad_days))
     row.push("{season.date(line.call() / 1440)} {hours_and_minutes(line.call() % 1440)}")
     row.push(sheet)
     expected.push(row)
@@ -507,18 +557,18 @@ test "the saved reports agree with a plain model" (
 ) {
   expect_model_reports(season, lines, torn)
 
-  // A refused call puts days in doubt, so most busy shoots need this to have any call passed.
-  if lines.any(line => line.is_refused()) {
-    io.remove_tree("reports")
-    expect_model_reports(season, lines.map(line => line.mended(true)), torn)
-  }
+  // A bad line puts days in doubt, so most busy shoots need these to have any call passed.
+  mended = lines.map(line => line.mended(true))
+  expect_model_reports(season, keeping_forms(mended, [:no_wrap, :off]), torn)
+  expect_model_reports(season, keeping_forms(mended, []), torn)
 }
 
 fn expect_model_reports(season: Season, lines: [Line], torn: [ShootDay?]) {
   add_shoot(season, lines, torn)
+  io.remove_tree("reports")
   _ = run()
 
-  bad_count = lines.count(line => line.is_refused() and not torn.has(line.day))
+  bad_count = lines.count(line => line.is_bad() and not torn.has(line.day))
   summary = saved_table("summary.csv")
   days = [0, 1, 2, 3].filter(day => has_sheet(day, lines, torn))
   expect io.list_names("reports").size == days.size + 1
@@ -535,7 +585,8 @@ fn expect_model_reports(season: Season, lines: [Line], torn: [ShootDay?]) {
     expect saved_table(name).map(row => row[..4] + [row[5], row[9]]) == expected
 
     calls = expected.filter(row => row[1] is not "UNREADABLE" | "BAD LINE").map(row => row[1])
-    state = if calls.size < expected.size { "INCOMPLETE" } else { "written" }
+    has_open_line = lines.any(line => line.day == day and line.form is :no_wrap)
+    state = if calls.size < expected.size or has_open_line { "INCOMPLETE" } else { "written" }
     counts =
       ["FORCED", "UNCHECKED", "REPEAT"].map(word => "{calls.count(status => status == word)}")
     expect summary.any(row => row.join(",") == "{name},{state},{calls.size},{counts.join(",")},")
@@ -548,15 +599,19 @@ fn passed_calls(found: Ledger) -> List<Turnaround> {
   calls_of(found).filter(call => call.verdict() is :rested | :first_call)
 }
 
-test "correcting a sheet changes no call that was passed as fine" (
+test "correcting a sheet or filling in its wraps changes no call that was passed as fine" (
   season: Season,
   lines: List<Line>,
   torn: ShootDay,
   is_night_after: Bool,
 ) {
-  mended = lines.map(line => line.mended(is_night_after))
-  add_shoot(season, lines, [])
-  var passed = passed_calls(run())
+  mended = keeping_forms(lines, [:off]).map(line => line.mended(is_night_after))
+  var passed = List<Turnaround>()
+  for written in [lines[..], keeping_forms(lines, [:no_wrap, :off]), keeping_forms(lines, [:off])] {
+    add_shoot(season, written, [])
+    passed.append(passed_calls(run()))
+  }
+
   add_shoot(season, mended, [torn])
   passed.append(passed_calls(run()))
   add_shoot(season, mended, [])
@@ -567,6 +622,22 @@ test "correcting a sheet changes no call that was passed as fine" (
       and after.shift.call.utc_minute == before.shift.call.utc_minute
       and (after.verdict(), after.rest()) == (before.verdict(), before.rest())
   }))
+}
+
+fn anns_verdicts(season: Season, lines: [Line]) -> List<(Verdict, Int?, Text?)> {
+  add_shoot(season, lines, [])
+  calls_of(run())
+    .filter(call => call.shift.person == "ann")
+    .map(call => (call.verdict(), call.rest(), call.missing_sheet))
+}
+
+test "one person's open and bad lines change nobody else's verdict" (
+  season: Season,
+  lines: List<Line>,
+) {
+  anns = lines.filter(line => line.person is :ann)
+  bos = lines.filter(line => line.person is :bo and not line.is_anybodys())
+  expect anns_verdicts(season, bos + anns) == anns_verdicts(season, anns)
 }
 
 fn add_forced_call() {
