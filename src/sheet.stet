@@ -34,14 +34,6 @@ pub data BadLine {
 // What's read from a line that isn't blank or off.
 type Line = call(Shift) | bad(BadLine)
 
-fn Line.shift(self) -> Shift? {
-  if self is :call(shift) { shift } else { none }
-}
-
-fn Line.bad_line(self) -> BadLine? {
-  if self is :bad(bad) { bad } else { none }
-}
-
 // `date` is none if the file's name doesn't give one.
 pub data UnreadableSheet { name: Text, date: time.Date?, reason: Text }
 
@@ -83,12 +75,19 @@ pub fn parse(name: Str, date: time.Date, text: Str, production: Production) -> S
     fail BadSheet { reason: "{error}" }
   }
 
-  Sheet {
-    name,
-    date,
-    shifts: lines.filter_map(line => line.shift()),
-    bad_lines: lines.filter_map(line => line.bad_line()),
+  var shifts = List<Shift>(), bad_lines = List<BadLine>()
+  spec all = lines
+  for at, line in take lines {
+    invariant shifts == all[..at].filter_map(done => done.shift())
+    invariant bad_lines == all[..at].filter_map(done => done.bad_line())
+
+    match take line {
+      :call(shift) => shifts.push(shift)
+      :bad(bad) => bad_lines.push(bad)
+    }
   }
+
+  Sheet { name, date, shifts, bad_lines }
 }
 
 fn parse_lines(name: Str, date: time.Date, text: Str, production: Production) -> List<Line> {
@@ -196,7 +195,7 @@ fn parse_shift(name: Str, date: time.Date, row: Row, production: Production) -> 
   }
 
   person = cell(row, "person")
-  call = time_cell(row, "call")
+  call = time_cell("call", cell(row, "call"))
   check_night(call)
   wrap = wrap_minute(row, call)
   (location, travel) = location_and_travel(row, production) catch BadSheet { reason } {
@@ -227,8 +226,9 @@ fn parse_shift(name: Str, date: time.Date, row: Row, production: Production) -> 
 
 // Returns none if the wrap is blank.
 fn wrap_minute(row: Row, call: TimeCell) -> SheetMinute? {
-  if cell_text(row, "wrap").is_empty() { return none }
-  written = time_cell(row, "wrap")
+  text = cell_text(row, "wrap")
+  if text.is_empty() { return none }
+  written = time_cell("wrap", text)
   check_am_or_pm(call, written)
   check_am_or_pm(written, call)
   wrap = clock_time.wrap_after(call.minute, written.minute)
@@ -261,11 +261,11 @@ fn cell(row: Row, column: Str) -> Text {
 
 data TimeCell { column: Str, text: Text, minute: SheetMinute }
 
-fn time_cell(row: Row, column: Str) -> TimeCell {
-  claim if succeeds { text_in(row.cells, row.headings, column) == result.text }
-  claim if succeeds { time_in(row.cells, row.headings, column) == result.minute }
+fn time_cell(column: Str, take text: Text) -> TimeCell {
+  claim if succeeds {
+    result.text == old text and clock_time.parse(old text) == result.minute
+  }
 
-  text = cell(row, column)
   minute = clock_time.parse(text)
     else fail BadSheet { reason: "the {column} is {text}, and not a time such as 19:30 or 7:30 PM" }
   TimeCell { column, text, minute }

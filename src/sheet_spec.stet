@@ -13,6 +13,14 @@ pub spec fn has_lines_of(found: Sheet, text: Str, production: Production) -> Boo
   }
 }
 
+spec fn Line.shift(self) -> Shift? {
+  if self is :call(shift) { shift } else { none }
+}
+
+spec fn Line.bad_line(self) -> BadLine? {
+  if self is :bad(bad) { bad } else { none }
+}
+
 spec fn are_lines_of(found: [Line], text: Str, date: time.Date, production: Production) -> Bool {
   opaque
   table = csv.table_of(csv.without_bom(text, true), ',')
