@@ -77,6 +77,15 @@ pub fn write_reports<E>(
     }
   }
 
+  // A bad line only belongs to someone whom the caller's lookup knows.
+  claim if succeeds {
+    every bad in result.bad_lines {
+      if bad.person is some(person) {
+        required_turnaround(person, bad.sheet_date) returns due and due is not none
+      }
+    }
+  }
+
   // Each day that's returned has had its report saved.
   claim if succeeds { has_saved_days(result) }
 

@@ -1,7 +1,9 @@
 // Works out which calls are put in doubt by a wrap that couldn't be read, or hasn't come in.
 
+part doubt_spec
+
 import time
-import ./clock_time
+import ./clock_time { SheetMinute }
 import ./history
 import ./names
 import ./sheet { BadLine, Production, UnreadableSheet }
@@ -20,24 +22,28 @@ data Gap { cause: Cause, reach: Reach? }
 // The unreadable sheets come first in `anybodys`, so that a note names one if it can.
 pub type Gaps { anybodys: List<Gap>, by_person_key: Map<Text, List<Gap>> }
 
-// True unless the line belongs to someone other than the shift's person.
-pub spec fn could_be_about(bad: BadLine, shift: Shift) -> Bool {
-  person = bad.person else return true
-  names.key(person) returns _ and names.key(person) == shift.person_key
-}
-
 pub fn gaps_left_by(
   unreadable: [UnreadableSheet],
   bad_lines: [BadLine],
   production: Production,
 ) -> Gaps {
+  claim result.are_left_by(unreadable, bad_lines, production)
+
   var anybodys = unreadable.map(missing => Gap {
     cause: Cause { sheet: missing.name },
     reach: missing.date.map(date => reach_of(date, production)),
   })
 
   var by_person_key = Map<Text, List<Gap>>(), reaches = Map<time.Date, Reach>()
-  for bad in bad_lines {
+  for at, bad in bad_lines {
+    invariant every date, reach in reaches { is_reach_of(reach, date, production) }
+    invariant every missing in unreadable { covers(anybodys, missing.date, production) }
+    invariant every done in bad_lines[..at] {
+      has_gap_for(anybodys, by_person_key, done, production)
+    }
+
+    invariant are_all_for_cause(anybodys, by_person_key, unreadable, bad_lines)
+
     reach = reaches.get_or_insert_by(bad.sheet_date, () => reach_of(bad.sheet_date, production))
     gap = Gap { cause: Cause { sheet: bad.sheet, line: bad.line }, reach }
     match bad.person {
@@ -66,13 +72,7 @@ pub fn Gaps.cause_of_doubt(self, previous: Shift?, shift: Shift) -> Cause? {
 }
 
 fn reach_of(date: time.Date, production: Production) -> Reach {
-  claim result.date == date
-  claim every shift: Shift {
-    if sheet.could_be_on(shift, date, production) {
-      result.first_call <= shift.call.utc_minute
-        and if shift.back_at() is some(back) { back <= result.last_return }
-    }
-  }
+  claim is_reach_of(result, date, production)
 
   (first_call, last_wrap) = clock_time.extremes(date, production.clocks)
   Reach { date, first_call, last_return: last_wrap + production.travel.longest() }
@@ -86,7 +86,7 @@ fn Gap.puts_in_doubt(self, previous: Shift?, shift: Shift) -> Bool {
   earlier = previous else return true
 
   // A long shift on an older sheet can outlast a short one on a newer sheet.
-  not returns_at_or_after(earlier, reach.last_return)
+  not returns_at_or_after(previous, reach.last_return)
     or reach.date >= min(earlier.sheet_date, shift.sheet_date)
 }
 
@@ -111,6 +111,9 @@ pub fn open_lines_before(shifts: [Shift], production: Production) -> List<OpenLi
     every i in 0..j { shifts[i].call.utc_minute <= shifts[j].call.utc_minute }
   }
 
+  claim result.size == shifts.size
+  claim every i, shift in shifts { is_open_line_before(result[i], shift, shifts, production) }
+
   latest = last_returns(shifts, production)
   history.previous_shifts(shifts, latest).map(previous => {
     found = try previous
@@ -120,8 +123,13 @@ pub fn open_lines_before(shifts: [Shift], production: Production) -> List<OpenLi
 
 // Returns the latest return that each open line allows, and none for the other lines.
 fn last_returns(shifts: [Shift], production: Production) -> List<Int?> {
+  claim result.size == shifts.size
+  claim every i, shift in shifts { is_last_return(result[i], shift, production) }
+
   var last_wraps = Map<time.Date, Int>()
   shifts.map(shift => {
+    invariant every date, last in last_wraps { is_last_wrap(last, date, production) }
+
     if not shift.is_open() { return none }
     date = shift.sheet_date
     last_wrap =

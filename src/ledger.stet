@@ -35,6 +35,7 @@ spec fn has_its_shifts(day: Day, sheets: [Sheet]) -> Bool {
 
 // True if the lists differ only in that some of `kept` have lost their person.
 spec fn are_same_lines(kept: [BadLine], found: [BadLine]) -> Bool {
+  opaque
   kept.size == found.size
     and every i, bad in found { kept[i] == bad or kept[i] == BadLine { ..bad, person: none } }
 }
@@ -82,6 +83,14 @@ pub fn build<E>(
     }
   }
 
+  claim if succeeds {
+    every bad in result.bad_lines {
+      if bad.person is some(person) {
+        required_turnaround(person, bad.sheet_date) returns due and due is not none
+      }
+    }
+  }
+
   // All the calls are measured together, and keep their order and their verdicts.
   claim if succeeds {
     any turnaround.measure(given, _, _, _, _) returned all {
@@ -99,6 +108,7 @@ pub fn build<E>(
     if is_known { bad } else { BadLine { ..bad, person: none } }
   })
 
+  prove are_same_lines(bad_lines, contents.sheets.flat_map(found => found.bad_lines))
   turnarounds =
     turnaround.measure(shifts, contents.unreadable, bad_lines, production, required_turnaround)
   dates =
@@ -130,6 +140,18 @@ pub fn build<E>(
 
   prove every day in in_order {
     every call in day.turnarounds { all.has(call) }
+  }
+
+  prove has_each_date_once(in_order, contents)
+  prove every day in in_order {
+    day.bad_lines == bad_lines.filter(bad => bad.sheet_date == day.date)
+  }
+
+  prove every day in in_order { has_its_shifts(day, contents.sheets) }
+  prove every day in in_order {
+    every call in day.turnarounds {
+      turnaround.is_well_measured(call, shifts, contents.unreadable, bad_lines, production)
+    }
   }
 
   Ledger { days: in_order, unreadable: contents.unreadable, bad_lines }

@@ -93,7 +93,7 @@ pub fn parse(name: Str, date: time.Date, text: Str, production: Production) -> S
 fn parse_lines(name: Str, date: time.Date, text: Str, production: Production) -> List<Line> {
   claim if succeeds { are_lines_of(result, text, date, production) }
   claim if succeeds {
-    every line in result { is_on(line, name, date) }
+    every line in result { is_on(line, name, date, production) }
   }
 
   // `csv.named_reader` would refuse a sheet on which two columns that we ignore share a heading.
@@ -118,7 +118,7 @@ fn parse_lines(name: Str, date: time.Date, text: Str, production: Production) ->
   while reader.next() {
     invariant reader.separator_byte() == ',' and not reader.is_exact()
     invariant 1 <= done <= table.size and csv.table_of(reader.remaining(), ',') == table[done..]
-    invariant every line in lines { is_on(line, name, date) }
+    invariant every line in lines { is_on(line, name, date, production) }
     invariant are_read_from(
       lines,
       table[1..done].filter(line => is_filled(line) and not is_off_line(line, headings)),
@@ -157,7 +157,7 @@ fn is_off(row: Row) -> Bool {
 }
 
 fn parse_line(name: Str, date: time.Date, row: Row, production: Production) -> Line {
-  claim is_on(result, name, date)
+  claim is_on(result, name, date, production)
     and is_line_from(result, row.cells, row.headings, date, production)
 
   shift = parse_shift(name, date, row, production) catch BadSheet { reason } {

@@ -67,9 +67,10 @@ spec fn only_person_on(line: [List<u8>], headings: [List<u8>]) -> Text? {
   if is_intact and person != "" { person } else { none }
 }
 
-spec fn is_on(line: Line, name: Str, date: time.Date) -> Bool {
+spec fn is_on(line: Line, name: Str, date: time.Date, production: Production) -> Bool {
   match line {
-    :call(shift) => shift.sheet == name and shift.sheet_date == date
+    :call(shift) =>
+      shift.sheet == name and shift.sheet_date == date and could_be_on(shift, date, production)
     :bad(bad) => bad.sheet == name and bad.sheet_date == date
   }
 }

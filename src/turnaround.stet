@@ -2,7 +2,7 @@
 
 import time
 import ./clock_time { SheetMinute }
-import ./doubt
+import ./doubt { Cause, Gaps, OpenLine }
 import ./history { is_earlier }
 import ./sheet { BadLine, Production, UnreadableSheet }
 import ./shift { Minutes, Shift }
@@ -117,8 +117,51 @@ spec fn is_unaffected_by_wrap(turnaround: Turnaround, open: Shift, production: P
   }
 }
 
-// True if the call is measured from the right shift. If it's passed as fine, or is flagged with no
-// missing sheet named, its rest would be the same however the sheets were corrected or filled in.
+// True if the call's rest would be the same however the sheets were corrected or filled in.
+spec fn is_certain(
+  turnaround: Turnaround,
+  shifts: [Shift],
+  unreadable: [UnreadableSheet],
+  bad_lines: [BadLine],
+  production: Production,
+) -> Bool {
+  opaque
+  (every missing in unreadable {
+    missing.date is some(date) and is_unaffected_by(turnaround, date, production)
+  })
+    and (every bad in bad_lines {
+      if doubt.could_be_about(bad, turnaround.shift.person_key) {
+        is_unaffected_by(turnaround, bad.sheet_date, production)
+      }
+    })
+    and every open in shifts {
+      if open.wrap is none and is_earlier(open, turnaround.shift) {
+        is_unaffected_by_wrap(turnaround, open, production)
+      }
+    }
+}
+
+// True unless the call is put in doubt by something that isn't there, or by someone else's line.
+spec fn is_doubted_only_for_cause(
+  turnaround: Turnaround,
+  shifts: [Shift],
+  unreadable: [UnreadableSheet],
+  bad_lines: [BadLine],
+) -> Bool {
+  opaque
+  name = turnaround.missing_sheet else return turnaround.missing_line is none
+  cause = Cause { sheet: name, line: turnaround.missing_line }
+  doubt.is_gap_for(cause, turnaround.shift.person_key, unreadable, bad_lines)
+    or any open in shifts {
+      open.sheet == name
+        and cause.line == open.line
+        and open.wrap is none
+        and is_earlier(open, turnaround.shift)
+    }
+}
+
+// True if the call is measured from the right shift, and any doubt has a cause. If it's passed as
+// fine, or is flagged with no missing sheet named, its rest is certain.
 pub spec fn is_well_measured(
   turnaround: Turnaround,
   shifts: [Shift],
@@ -126,23 +169,23 @@ pub spec fn is_well_measured(
   bad_lines: [BadLine],
   production: Production,
 ) -> Bool {
+  opaque
   (turnaround.is_repeat or follows_last_return(turnaround, shifts))
+    and is_doubted_only_for_cause(turnaround, shifts, unreadable, bad_lines)
     and if turnaround.verdict() is :rested | :first_call
         or (turnaround.verdict() is :forced(_) and turnaround.missing_sheet is none) {
-          (every missing in unreadable {
-            missing.date is some(date) and is_unaffected_by(turnaround, date, production)
-          })
-            and (every open in shifts {
-              if open.wrap is none and is_earlier(open, turnaround.shift) {
-                is_unaffected_by_wrap(turnaround, open, production)
-              }
-            })
-            and every bad in bad_lines {
-              if doubt.could_be_about(bad, turnaround.shift) {
-                is_unaffected_by(turnaround, bad.sheet_date, production)
-              }
-            }
+          is_certain(turnaround, shifts, unreadable, bad_lines, production)
         }
+}
+
+// True if no unreadable sheet is dated from the person's previous sheet to the day of the call.
+spec fn has_no_sheet_missing(turnaround: Turnaround, unreadable: [UnreadableSheet]) -> Bool {
+  if turnaround.previous is some(previous) {
+    every missing in unreadable {
+      missing.date is some(date)
+        and not (previous.sheet_date <= date <= turnaround.shift.call.local.date)
+    }
+  }
 }
 
 // Returns a Turnaround for each shift, in order of call time.
@@ -227,12 +270,7 @@ pub fn measure<E>(
   // Nor is anyone passed if a sheet from between their two shifts couldn't be read.
   claim if succeeds {
     every turnaround in result {
-      if turnaround.verdict() is :rested and turnaround.previous is some(previous) {
-        every missing in unreadable {
-          missing.date is some(date)
-            and not (previous.sheet_date <= date <= turnaround.shift.call.local.date)
-        }
-      }
+      if turnaround.verdict() is :rested { has_no_sheet_missing(turnaround, unreadable) }
     }
   }
 
@@ -253,6 +291,17 @@ pub fn measure<E>(
         and turnarounds[i].required == due[i]
     }
 
+    invariant every done in turnarounds {
+      is_doubted_only_for_cause(done, shifts, unreadable, bad_lines)
+        and if not done.is_repeat {
+          follows_last_return(done, shifts)
+            and if done.missing_sheet is none {
+              is_certain(done, shifts, unreadable, bad_lines, production)
+                and has_no_sheet_missing(done, unreadable)
+            }
+        }
+    }
+
     required = due[at]
     if judged_lines[at] != at {
       turnarounds.push(Turnaround { shift, previous: none, required, is_repeat: true })
@@ -260,14 +309,11 @@ pub fn measure<E>(
     }
 
     previous = previous_shifts[at].map(found => in_order[found])
-    cause = gaps.cause_of_doubt(previous, shift) else open_lines[at]?.cause_of_doubt(previous)
-    turnarounds.push(Turnaround {
-      shift,
-      previous,
-      required,
-      missing_sheet: cause?.sheet,
-      missing_line: cause?.line,
-    })
+    measured = judged_call(shift, previous, required, gaps, open_lines[at])
+    prove follows_last_return(measured, shifts)
+    prove doubt.is_open_line_before(open_lines[at], shift, shifts, production)
+    proof doubt_is_sound(measured, gaps, open_lines[at], shifts, unreadable, bad_lines, production)
+    turnarounds.push(measured)
   }
 
   // The line that's judged is the one that flags a repeated call.
@@ -279,4 +325,43 @@ pub fn measure<E>(
   }
 
   turnarounds
+}
+
+// Returns the call that's measured from `previous`, with whatever puts it in doubt.
+fn judged_call(
+  shift: Shift,
+  take previous: Shift?,
+  required: Minutes?,
+  gaps: Gaps,
+  open_line: OpenLine?,
+) -> Turnaround {
+  cause = cause_of_doubt(shift, previous, gaps, open_line)
+  Turnaround { shift, previous, required, missing_sheet: cause?.sheet, missing_line: cause?.line }
+}
+
+fn cause_of_doubt(shift: Shift, previous: Shift?, gaps: Gaps, open_line: OpenLine?) -> Cause? {
+  gaps.cause_of_doubt(previous, shift) else open_line?.cause_of_doubt(previous)
+}
+
+proof fn doubt_is_sound(
+  measured: Turnaround,
+  gaps: Gaps,
+  open_line: OpenLine?,
+  shifts: [Shift],
+  unreadable: [UnreadableSheet],
+  bad_lines: [BadLine],
+  production: Production,
+) {
+  require gaps.are_left_by(unreadable, bad_lines, production)
+  require doubt.is_open_line_before(open_line, measured.shift, shifts, production)
+  require measured.missing_sheet
+    == cause_of_doubt(measured.shift, measured.previous, gaps, open_line)?.sheet
+  require measured.missing_line
+    == cause_of_doubt(measured.shift, measured.previous, gaps, open_line)?.line
+  claim is_doubted_only_for_cause(measured, shifts, unreadable, bad_lines)
+  claim if measured.missing_sheet is none {
+    is_certain(measured, shifts, unreadable, bad_lines, production)
+  }
+
+  claim if measured.missing_sheet is none { has_no_sheet_missing(measured, unreadable) }
 }
