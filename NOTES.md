@@ -3,6 +3,7 @@
 ## Open questions
 - What reason should `Bo,7:00,,Moon` get? A bad line is to keep its old reason, but that was "the wrap is blank", which no longer says what to correct. For now the real fault is added to it: "the wrap is blank, and Moon isn't in the travel table".
 - Should an off or open line with a line break in a cell be a bad line? Two stray quotes can swallow the lines between them, and with them someone's shift. For now it's read like a good line with a line break, and puts nobody else in doubt.
+- Should a call with a required turnaround of 0 be in doubt while its person is still at work? If a bad line on an earlier sheet is corrected to that very call, and they're due more on that sheet's date, the `ok` becomes a repeat of a forced call, against rule 8. It takes another shift that overlaps the call and ends after 47:59 on that earlier date. For now a bad line reaches just as far as an unreadable sheet.
 
 ## What must always hold
 1. My rest runs from my last wrap, plus the travel back, to my next call. It's never negative, and if I'm called before I'm back, I'm short by my whole turnaround.

@@ -122,10 +122,10 @@ pub fn unfinished_summary_text() -> Text {
   csv_text([summary_columns, file_row(summary_name, "UNFINISHED", "the last run didn't finish")])
 }
 
-// Lists the unreadable sheets, which may have no day's report to appear in, then the bad lines,
-// and then the days.
-// `saved_names` is what's in the report folder. An earlier run may have left a report there whose
-// sheet has since been moved or given another date, and nobody should pay from it by mistake.
+// Lists the unreadable sheets, which may have no day's report to appear in, then the bad lines, and
+// then the days. `saved_names` is what's in the report folder. An earlier run may have left a
+// report there whose sheet has since been moved or given another date, and nobody should pay from
+// it by mistake.
 pub fn summary_text(found: Ledger, saved_names: [Text]) -> Text {
   claim is_summary(result, found)
 
