@@ -386,7 +386,7 @@ data Line {
   form: Form = :whole,
 }
 
-// The day of each sheet that can't be read, or none for a stray file with no date.
+// The day of each sheet that can't be read, or none for a stray sheet with no date.
 type TornSheets = List<ShootDay?> where it.size <= 2
 
 // These two are as the clocks show them, in minutes since the shoot's first day began.
@@ -469,11 +469,17 @@ fn has_sheet(day: Int, lines: [Line], torn: [ShootDay?]) -> Bool {
 fn add_shoot(season: Season, lines: [Line], torn: [ShootDay?]) {
   io.remove_tree("sheets")
   io.make_folders("sheets")
+  add_sheet("Thumbs.db", [])
   if torn.has(none) { add_sheet("stray.csv", []) }
   for day in 0..4 {
     var written = lines.filter(line => line.day == day).map(line => line.text())
     if torn.has(day) { written.push(torn_line) }
-    if has_sheet(day, lines, torn) { add_sheet("{season.date(day)}.csv", written) }
+    if has_sheet(day, lines, torn) {
+      add_sheet("{season.date(day)}.csv", written)
+
+      // Like Thumbs.db, this copy has no place in the model.
+      add_sheet("{season.date(day)}.xlsx", written)
+    }
   }
 }
 

@@ -1,4 +1,4 @@
-// Reads a folder of call sheets, and accounts for every file in it.
+// Reads a folder of call sheets, and accounts for everything in it that may be one.
 
 import grants
 import io
@@ -34,6 +34,29 @@ fn date_of(name: Str) -> time.Date? { sheet.date_in_name(name.trim_prefix(".")) 
 // a day may be all there is of that day's sheet, as .2027-03-01.csv.icloud is.
 fn is_clutter(name: Str) -> Bool { name.starts_with(".") and date_of(name) is none }
 
+// iCloud leaves .2027-03-01.csv.icloud in place of a sheet that it hasn't downloaded.
+fn is_csv(name: Str) -> Bool {
+  lower = name.lower_ascii()
+  lower.ends_with(".csv") or (name.starts_with(".") and lower.ends_with(".csv.icloud"))
+}
+
+// A workbook or a PDF whose date has no CSV file may be that day's sheet, never exported. If it
+// were passed over, the day would be taken for a day off.
+fn may_be_sheet(name: Str, csv_dates: Set<time.Date>) -> Bool {
+  is_csv(name) or (date_of(name) is some(date) and not csv_dates.has(date))
+}
+
+// This lists it, since `stat` wouldn't follow a link to a folder. A file such as a lock may have
+// gone since its name was listed.
+fn may_be_subfolder(folder: grants.Readable, name: Str) -> Bool fails io.Error {
+  _ = folder.list_names(name) catch error {
+    if error.reason is :canceled { fail error }
+    return error.reason is not :not_folder | :missing
+  }
+
+  true
+}
+
 // Fails only if the folder can't be listed, or the task is canceled.
 pub fn read_all(folder: grants.Readable, production: Production) -> Contents fails io.Error {
   claim if succeeds {
@@ -67,6 +90,7 @@ pub fn read_all(folder: grants.Readable, production: Production) -> Contents fai
 
   var contents = Contents {}
   names = folder.list_names(".")
+  csv_dates = Set.of(names.filter(is_csv).filter_map(date_of))
   for at, name in names {
     invariant every done in names[..at] { is_clutter(done) or accounts_for(contents, done) }
     invariant every other: Text {
@@ -77,6 +101,7 @@ pub fn read_all(folder: grants.Readable, production: Production) -> Contents fai
     invariant every found in contents.sheets { was_read_from(found, folder, production) }
 
     if is_clutter(name) { continue }
+    if not may_be_sheet(name, csv_dates) and not may_be_subfolder(folder, name) { continue }
     found = read_sheet(folder, name, production) catch BadSheet { reason } {
       contents.unreadable.push(UnreadableSheet { name, date: date_of(name), reason })
       continue

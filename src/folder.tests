@@ -1,3 +1,4 @@
+import file_details
 import system { FakeDisk }
 import tasks
 import ./samples { date, los_angeles }
@@ -12,13 +13,15 @@ fn read_folder(path: Path) -> Contents {
   read_all(grants.readable(path), Production { travel, clocks: los_angeles() })
 }
 
-test "every file that isn't clutter is either read, or named with the reason" {
+test "every file that may be a sheet is either read, or named with the reason" {
   for name in [
     ".DS_Store",
     "._2027-03-01 B.CSV",
     ".~lock.2027-03-01 B.CSV#",
     "2027-03-01 B.CSV",
+    "2027-03-01.pdf",
     "2027-03-02.pdf",
+    "Thumbs.db",
     "monday.csv",
     "week 2/2027-03-08.csv",
   ] {
@@ -42,6 +45,60 @@ test "every file that isn't clutter is either read, or named with the reason" {
   ]
 }
 
+// What becomes of one more file, beside the sheet for 1 March.
+fn fate_of(path: Str) -> Str {
+  io.remove_tree("sheets")
+  Fs.write_file("sheets/2027-03-01.csv", good_sheet)
+  Fs.write_file("sheets/{path}", good_sheet)
+  contents = read_folder("sheets")
+  match (contents.sheets.size, contents.unreadable.size) {
+    (1, 0) => "passed over"
+    (1, 1) => "unreadable"
+    (2, 0) => "read"
+    else => panic("the first sheet is read, and no file is taken twice")
+  }
+}
+
+test fate_of {
+  "2027-03-01 B.cSv"            => "read"
+  "2027-03-01.pdf.csv"          => "read"
+  "2027-03-01 for the crew.pdf" => "passed over"
+  "2027-03-01.csv.bak"          => "passed over"
+  ".2027-03-01.csv.swp"         => "passed over"
+  ".2027-03-01.pdf.icloud"      => "passed over"
+  "~$2027-03-02.xlsx"           => "passed over"
+  "2027-02-29.pdf"              => "passed over"
+  "csv"                         => "passed over"
+  ".git/config"                 => "passed over"
+  "~$2027-03-01.csv"            => "unreadable"
+  "crew list.CSV"               => "unreadable"
+  ".2027-03-01.csv"             => "unreadable"
+  ".2027-03-01 B.CSV.icloud"    => "unreadable"
+  "2027-03-02.xlsx"             => "unreadable"
+  ".2027-03-02.xlsx.icloud"     => "unreadable"
+  "2027-03-01.pdf/inside"       => "unreadable"
+  ".2027-03-01/inside"          => "unreadable"
+}
+
+fn unreadable_names() -> List<Text> { read_folder("sheets").unreadable.map(found => found.name) }
+
+test "a link is passed over only if it's known not to lead to a folder" {
+  for path in ["sheets/notes.txt", "elsewhere/2027-03-01.csv"] { Fs.write_file(path, good_sheet) }
+  io.make_folders("sheets/.empty")
+  file_details.make_symlink("notes.txt", "sheets/to a file")
+  file_details.make_symlink("nothing", "sheets/to nothing")
+  file_details.make_symlink(".empty", "sheets/to a folder")
+  file_details.make_symlink("../elsewhere", "sheets/to the outside")
+  expect unreadable_names() == ["to a folder", "to the outside"]
+}
+
+test "a subfolder that can't be looked at isn't taken for a file" {
+  Fs.write_file("sheets/old/2027-03-01.csv", good_sheet)
+  Fs.denied.push("sheets/old")
+  expect io.list_names("sheets/old") fails io.Error { reason: :denied, .. }
+  expect unreadable_names() == ["old"]
+}
+
 test "a missing folder isn't taken for an empty one" {
   expect read_folder("nowhere") fails io.Error { reason: :missing, .. }
 }
@@ -53,5 +110,13 @@ test "a read that's canceled isn't blamed on the sheet" {
   expect tasks.limit_waits(
     0s,
     () => read_sheet(grants.readable("sheets"), "2027-03-01.csv", production),
+  ) fails io.Error { reason: :canceled, .. }
+}
+
+test "a look that's canceled isn't blamed on the file" {
+  Fs.write_file("sheets/Thumbs.db", "")
+  expect tasks.limit_waits(
+    0s,
+    () => may_be_subfolder(grants.readable("sheets"), "Thumbs.db"),
   ) fails io.Error { reason: :canceled, .. }
 }

@@ -1,0 +1,98 @@
+// How the files that an office keeps beside its sheets are treated.
+
+import io
+import system { FakeDisk }
+import ./week { ann, bo, report, rows_of, run, run_week, statuses, summary }
+
+with Fs, Disk, FileInfo, FileControl = FakeDisk.new()
+
+fn saved_files() -> List<(Text, List<u8>)> {
+  io.list_names("reports").map(name => (name, io.read("reports/{name}")))
+}
+
+// Returns the reports of a week whose only forced call is Cy's on the 3rd.
+fn run_plain_week() -> List<(Text, List<u8>)> {
+  _ = run_week([ann, bo, "Cy,7:00,23:00,Stage 4"])
+  expect report(1).map(row => row[1]) == ["first call", "first call", "first call"]
+  expect statuses() == ["ok ok ok", "ok ok FORCED", "ok ok ok", "ok ok ok"]
+  plain = saved_files()
+  io.remove_tree("reports")
+  plain
+}
+
+// Its bytes aren't UTF-8.
+fn add_file(name: Str) { Fs.write_file("sheets/{name}", [0xff, 0xfe, 0]) }
+
+fn unreadable_names() -> List<Text> { run().unreadable.map(found => found.name) }
+
+test "the files that Windows and people leave in the folder change no report" {
+  plain = run_plain_week()
+  for name in ["Thumbs.db", "desktop.ini", "notes.txt"] { add_file(name) }
+  Fs.write_file("sheets/README", "")
+  expect unreadable_names() == []
+  expect saved_files() == plain
+}
+
+test "nor do a PDF and a workbook beside each sheet, or a workbook's lock" {
+  plain = run_plain_week()
+  for day in 1..=5 {
+    add_file("2027-03-0{day}.pdf")
+    add_file("2027-03-0{day}.xlsx")
+  }
+
+  add_file("~$2027-03-02.xlsx")
+  expect unreadable_names() == []
+  expect saved_files() == plain
+  expect summary().size == 5 and summary().all(row => row.contains(",written,"))
+}
+
+test "a sheet is told from its PDF in capitals too" {
+  _ = run_plain_week()
+  io.rename("sheets/2027-03-02.csv", "sheets/2027-03-02.CSV")
+  add_file("2027-03-02.PDF")
+  expect unreadable_names() == []
+  expect rows_of("Cy", 3) == ["FORCED,120,480,"]
+}
+
+test "a subfolder, or a CSV file with no date, still puts every call in doubt" {
+  _ = run_plain_week()
+  add_file("Thumbs.db")
+  name = each("crew list.csv", "old")
+  if name == "old" { io.make_folders("sheets/old") } else { add_file(name) }
+  expect unreadable_names() == [name]
+
+  doubted = "UNREADABLE UNCHECKED UNCHECKED UNCHECKED"
+  expect report(1).map(row => row[1]).join(" ") == doubted
+  expect statuses() == [doubted, "UNREADABLE UNCHECKED UNCHECKED FORCED", doubted, doubted]
+  expect rows_of("Cy", 3) == ["FORCED,120,480,a later wrap may be on {name} (unreadable)"]
+}
+
+const without_second_day: List<Text> = [
+  "UNREADABLE",
+  "UNCHECKED UNCHECKED UNCHECKED",
+  "UNCHECKED UNCHECKED UNCHECKED",
+  "ok ok ok",
+]
+
+test "a workbook beside an unreadable sheet is passed over too" {
+  _ = run_plain_week()
+  Fs.write_file("sheets/2027-03-02.csv", "person,call,location\nAnn,7:00,Stage 4\n")
+  add_file("2027-03-02.xlsx")
+  expect unreadable_names() == ["2027-03-02.csv"]
+  expect statuses() == without_second_day
+}
+
+test "a day whose sheet was never exported isn't taken for a day off" {
+  _ = run_plain_week()
+  name = each("2027-03-02.xlsx", "2027-03-02.pdf", "2027-03-02.csv.txt")
+  io.rename("sheets/2027-03-02.csv", "sheets/{name}")
+  expect unreadable_names() == [name]
+  expect statuses() == without_second_day
+}
+
+test "whatever the disk does, a run fails or names the subfolder" {
+  _ = run_plain_week()
+  add_file("old/2027-02-28.csv")
+  names = simulate(() => some(unreadable_names()) catch _ { none }) else return
+  expect names.has("old")
+}
