@@ -375,7 +375,7 @@ table Season | first_day: Str {
 }
 
 // How a line is written down, whatever was worked.
-type Form = whole | no_wrap | off | bad_wrap | bad_place | misspelled_and_bad
+type Form = whole | no_wrap | off | bad_wrap | bad_place | misspelled_and_bad | off_and_broken
 
 data Line {
   person: Person,
@@ -401,13 +401,13 @@ fn Line.is_bad(self) -> Bool {
   match @form {
     :whole | :no_wrap => @is_refused()
     :off => false
-    :bad_wrap | :bad_place | :misspelled_and_bad => true
+    :bad_wrap | :bad_place | :misspelled_and_bad | :off_and_broken => true
   }
 }
 
 fn Line.is_call(self) -> Bool { @form is not :off and not @is_bad() }
 
-fn Line.is_anybodys(self) -> Bool { @form is :misspelled_and_bad }
+fn Line.is_anybodys(self) -> Bool { @form is :misspelled_and_bad | :off_and_broken }
 
 fn Line.text(self) -> Text {
   (name, place) = (@person.name, @place.name)
@@ -419,6 +419,7 @@ fn Line.text(self) -> Text {
     :bad_wrap => "{name},{call},TBD,{place}"
     :bad_place => "{name},{call},{wrap},Moon"
     :misspelled_and_bad => "{name}x,{call},TBD,{place}"
+    :off_and_broken => "{name},OFF,,\"{place}\n\""
   }
 }
 

@@ -133,7 +133,7 @@ fn parse_lines(name: Str, date: time.Date, text: Str, production: Production) ->
     prove is_filled(reader.row) == not reader.row.all(cell => cell.is_blank())
     if reader.row.all(cell => cell.is_blank()) { continue }
     row = Row { cells: reader.row, headings, line: reader.line }
-    if is_off(row) { continue }
+    if is_off(row) and not may_hide_lines(row) { continue }
     lines.push(parse_line(name, date, row, production))
   }
 
@@ -155,6 +155,13 @@ fn is_off(row: Row) -> Bool {
     and off_words.has(cell_text(row, "call").lower_ascii())
     and not cell_text(row, "person").is_empty()
 }
+
+// Two stray quotes, such as ditto marks, make one cell of all the lines between them.
+fn may_hide_lines(row: Row) -> Bool {
+  has_line_break(raw_cell(row, "person")) or has_line_break(raw_cell(row, "location"))
+}
+
+fn has_line_break(text: Str) -> Bool { text.has('\n') or text.has('\r') }
 
 fn parse_line(name: Str, date: time.Date, row: Row, production: Production) -> Line {
   claim is_on(result, name, date, production)
@@ -179,7 +186,7 @@ fn person_named(row: Row) -> Text? {
   claim result == only_person_on(row.cells, row.headings)
 
   if row.cells.size != row.headings.size { return none }
-  if row.cells.any(text => text.has('\n') or text.has('\r')) { return none }
+  if row.cells.any(text => has_line_break(text)) { return none }
   person = cell_text(row, "person")
   if person.is_empty() { none } else { person }
 }
@@ -192,6 +199,10 @@ fn parse_shift(name: Str, date: time.Date, row: Row, production: Production) -> 
   // A comma that's missing or unquoted would put cells under the wrong headings.
   if row.cells.size != row.headings.size {
     fail BadSheet { reason: "it has a different number of cells than the header" }
+  }
+
+  if may_hide_lines(row) and is_off(row) {
+    fail BadSheet { reason: "a cell holds a line break, so look for a stray quote" }
   }
 
   person = cell(row, "person")
@@ -243,12 +254,16 @@ fn location_and_travel(row: Row, production: Production) -> (Text, Minutes) {
   (location, travel)
 }
 
+fn raw_cell(row: Row, column: Str) -> Str {
+  at = row.headings.find_where(heading => heading == column)
+    else panic("the header has been checked")
+  row.cells[at]
+}
+
 fn cell_text(row: Row, column: Str) -> Text {
   claim text_in(row.cells, row.headings, column) == result
 
-  at = row.headings.find_where(heading => heading == column)
-    else panic("the header has been checked")
-  names.tidy(row.cells[at])
+  names.tidy(raw_cell(row, column))
 }
 
 fn cell(row: Row, column: Str) -> Text {

@@ -177,6 +177,36 @@ test refusal_of_line {
   "Ann,7:00,19:00,Stage,4" => "line 3: it has a different number of cells than the header"
 }
 
+test "a line break in an off line's name or location makes a bad line that could be anybody's" {
+  cut = each("\n", "\r", "\r\n")
+  line = each(
+    "\"Ann{cut}Lee\",OFF,,Stage",
+    "\"Ann{cut}\",n/c,,",
+    "Ann,Hold,,\"{cut}\"",
+    "Ann,OFF,,\"{cut}Di,7:00,23:00,\"",
+  )
+
+  expect refusal_of_line(line) == "line 3: a cell holds a line break, so look for a stray quote"
+  expect parsed("person,call,wrap,location\n{line}").bad_lines.map(bad => bad.person) == [none]
+}
+
+// The numbers of calls and of bad lines that a line gives.
+fn counts_for(line: Str) -> (Int, Int) {
+  found = parsed("location,notes,wrap,call,person\n{line}\n")
+  (found.shifts.size, found.bad_lines.size)
+}
+
+test counts_for {
+  "\"\n\",,,OFF,Ann"            => (0, 1)
+  ",\"a\nb\",,OFF,Ann"          => (0, 0)
+  ",,\"\n\",\"OFF\n\",Ann"      => (0, 0)
+  "\"Stage\n\",,19:00,7:00,Ann" => (1, 0)
+  "Stage,,,7:00,\"Ann\nLee\""   => (1, 0)
+}
+
+expect refusal_of_line("Ann,7:00,19:00,\"Moon\nBase\"")
+  == "line 3: Moon Base isn't in the travel table"
+
 fn refusal_of_times(call: Str, wrap: Str) -> Text { refusal_of_line("Bo,{call},{wrap},Stage") }
 
 test "a call before 3:00 is refused, and the reason says how to write it" {

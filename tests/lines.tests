@@ -107,6 +107,28 @@ test "a bad line that could be anybody's puts everyone in doubt" {
   ]
 }
 
+test "ditto marks that begin on an off line can't hide the next line's wrap" {
+  _ = run_week([`Ann,OFF,,"`, `Bo,7:00,23:00,"`, "Cy,7:00,23:00,Stage 4"])
+  expect report(2).map(row => row[0]) == ["", "Cy"]
+  expect report(2)[0][10].starts_with("line 2: a cell holds a line break")
+  expect rows_of("Cy", 3) == ["FORCED,120,480,a later wrap may be on line 2 of 2027-03-02.csv"]
+  expect statuses() == [
+    "BAD LINE UNCHECKED",
+    "UNCHECKED UNCHECKED FORCED",
+    "UNCHECKED UNCHECKED UNCHECKED",
+    "ok ok ok",
+  ]
+}
+
+test "an off line may have a note of two lines" {
+  _ = run_week([])
+  lines = "Ann,OFF,,,\"back\ntomorrow\"\n{bo},\nCy,7:00,23:00,Stage 4,\n"
+  Fs.write_file("sheets/2027-03-02.csv", "person,call,wrap,location,notes\n{lines}")
+  expect run().bad_lines == []
+  expect report(2).map(row => row[0]) == ["Bo", "Cy"]
+  expect rows_of("Ann", 3) == ["ok,,2160,"]
+}
+
 test "a fault in the header or the file still loses the whole sheet" {
   _ = run_week([])
   Fs.write_file(
