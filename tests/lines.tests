@@ -214,3 +214,27 @@ test "a call after an open line isn't a first call, and an unknown name's doubts
   expect rows_of("Ann", 9) + rows_of("Bo", 9)
     == ["first call,,,", "UNCHECKED,,,a later wrap may be on line 2 of 2027-03-01.csv"]
 }
+
+// README.md gives the next two as limits.
+test "two stray quotes in an ignored column swallow the lines between them" {
+  _ = run_week([])
+  lines = "{ann},\"\nBo,7:00,23:00,Stage 4,\"\n"
+  Fs.write_file("sheets/2027-03-02.csv", "person,call,wrap,location,notes\n{lines}")
+  expect run().bad_lines == []
+  expect rows_of("Bo", 3) == ["ok,,2160,"]
+}
+
+test "a call that's due 0 is passed during another shift, though a correction could repeat it" {
+  set_sheet(2, ["Bo,3:00,26:00,Stage 4", "Bo,7:00,9:00,Stage 4"])
+  (wrap, verdicts) = each(("TBD", "BAD LINE UNCHECKED ok"), ("33:00", "FORCED first call REPEAT"))
+  set_sheet(1, ["Bo,31:00,{wrap},Stage 4"])
+  _ = forcedcalls.write_reports(
+    grants.readable("sheets"),
+    grants.writable("reports"),
+    TravelTable([("Stage 4", 0)]),
+    los_angeles(),
+    (_, when) => if when.day == 1 { 600 } else { 0 },
+  )
+
+  expect (report(1) + report(2)).map(row => row[1]).join(" ") == verdicts
+}
