@@ -27,6 +27,41 @@ spec fn was_read_from(found: Sheet, folder: grants.Readable, production: Product
     }
 }
 
+spec fn has_date(contents: Contents, date: time.Date) -> Bool {
+  (any found in contents.sheets { found.date == date })
+    or any found in contents.unreadable { found.date == date }
+}
+
+spec fn is_csv_name(name: Str) -> Bool {
+  opaque
+  name.lower_ascii().ends_with(".csv")
+    or (name.starts_with(".") and name.lower_ascii().ends_with(".csv.icloud"))
+}
+
+spec fn has_csv_for(names: [Text], date: time.Date) -> Bool {
+  any name in names { is_csv_name(name) and date_of(name) == date }
+}
+
+// True if it isn't a CSV file's name, and either has no date or has the same as a CSV file.
+spec fn is_other_name(name: Str, names: [Text]) -> Bool {
+  not is_csv_name(name) and if date_of(name) is some(date) { has_csv_for(names, date) }
+}
+
+spec fn was_no_folder(folder: grants.Readable, name: Str) -> Bool {
+  any grants.Readable.list_names(source, path) failed error {
+    identical(source, folder) and path == name and error.reason is :not_folder | :missing
+  }
+}
+
+spec fn could_be_folder(folder: grants.Readable, name: Str) -> Bool {
+  (any grants.Readable.list_names(source, path) returned _ {
+    identical(source, folder) and path == name
+  })
+    or any grants.Readable.list_names(source, path) failed error {
+      identical(source, folder) and path == name and error.reason is not :not_folder | :missing
+    }
+}
+
 // The day that a file is named for, even if it's hidden.
 fn date_of(name: Str) -> time.Date? { sheet.date_in_name(name.trim_prefix(".")) }
 
@@ -36,8 +71,16 @@ fn is_clutter(name: Str) -> Bool { name.starts_with(".") and date_of(name) is no
 
 // iCloud leaves .2027-03-01.csv.icloud in place of a sheet that it hasn't downloaded.
 fn is_csv(name: Str) -> Bool {
+  claim result == is_csv_name(name)
+
   lower = name.lower_ascii()
   lower.ends_with(".csv") or (name.starts_with(".") and lower.ends_with(".csv.icloud"))
+}
+
+fn csv_dates_in(names: [Text]) -> Set<time.Date> {
+  claim every date: time.Date { result.has(date) == has_csv_for(names, date) }
+
+  Set.of(names.filter_map(name => if is_csv(name) { date_of(name) } else { none }))
 }
 
 // A workbook or a PDF whose date has no CSV file may be that day's sheet, never exported. If it
@@ -59,17 +102,22 @@ fn may_be_subfolder(folder: grants.Readable, name: Str) -> Bool fails io.Error {
 
 // Fails only if the folder can't be listed, or the task is canceled.
 pub fn read_all(folder: grants.Readable, production: Production) -> Contents fails io.Error {
+  // No CSV file or subfolder is passed over, unless it's hidden and isn't named for a day.
   claim if succeeds {
-    any grants.Readable.list_names(_, _) returned names {
-      every name in names { name.starts_with(".") or accounts_for(result, name) }
+    any grants.Readable.list_names(source, path) returned names {
+      identical(source, folder) and path == "." and every name in names {
+        (name.starts_with(".") and sheet.date_in_name(name.trim_prefix(".")) is none)
+          or accounts_for(result, name)
+          or (not is_csv_name(name) and was_no_folder(folder, name))
+      }
     }
   }
 
-  // A file that's named for a day is never skipped, even if it's hidden.
+  // A day that anything is named for is never taken for a day off.
   claim if succeeds {
-    any grants.Readable.list_names(_, _) returned names {
-      every name in names {
-        sheet.date_in_name(name.trim_prefix(".")) is none or accounts_for(result, name)
+    any grants.Readable.list_names(source, path) returned names {
+      identical(source, folder) and path == "." and every name in names {
+        if sheet.date_in_name(name.trim_prefix(".")) is some(date) { has_date(result, date) }
       }
     }
   }
@@ -78,9 +126,22 @@ pub fn read_all(folder: grants.Readable, production: Production) -> Contents fai
   claim if succeeds {
     any grants.Readable.list_names(source, path) returned names {
       identical(source, folder) and path == "." and every name: Text {
-        times_taken(result, name) == if is_clutter(name) { 0 } else { names.count_of(name) }
+        times_taken(result, name) <= if is_clutter(name) { 0 } else { names.count_of(name) }
       }
     }
+  }
+
+  // Thumbs.db, or a copy beside its sheet, is only reported if it couldn't be told from a folder.
+  claim if succeeds {
+    any grants.Readable.list_names(source, path) returned names {
+      identical(source, folder) and path == "." and every found in result.unreadable {
+        not is_other_name(found.name, names) or could_be_folder(folder, found.name)
+      }
+    }
+  }
+
+  claim if succeeds {
+    every found in result.sheets { is_csv_name(found.name) }
   }
 
   claim if succeeds {
@@ -90,15 +151,27 @@ pub fn read_all(folder: grants.Readable, production: Production) -> Contents fai
 
   var contents = Contents {}
   names = folder.list_names(".")
-  csv_dates = Set.of(names.filter(is_csv).filter_map(date_of))
+  csv_dates = csv_dates_in(names)
   for at, name in names {
-    invariant every done in names[..at] { is_clutter(done) or accounts_for(contents, done) }
-    invariant every other: Text {
-      times_taken(contents, other)
-        == if is_clutter(other) { 0 } else { names[..at].count_of(other) }
+    invariant every done in names[..at] {
+      is_clutter(done)
+        or accounts_for(contents, done)
+        or (is_other_name(done, names) and was_no_folder(folder, done))
     }
 
-    invariant every found in contents.sheets { was_read_from(found, folder, production) }
+    invariant every found in contents.unreadable {
+      found.date == date_of(found.name)
+        and (not is_other_name(found.name, names) or could_be_folder(folder, found.name))
+    }
+
+    invariant every other: Text {
+      times_taken(contents, other)
+        <= if is_clutter(other) { 0 } else { names[..at].count_of(other) }
+    }
+
+    invariant every found in contents.sheets {
+      is_csv_name(found.name) and was_read_from(found, folder, production)
+    }
 
     if is_clutter(name) { continue }
     if not may_be_sheet(name, csv_dates) and not may_be_subfolder(folder, name) { continue }
@@ -110,12 +183,16 @@ pub fn read_all(folder: grants.Readable, production: Production) -> Contents fai
     contents.sheets.push(found)
   }
 
+  prove every name in names {
+    if date_of(name) is some(date) and accounts_for(contents, name) { has_date(contents, date) }
+  }
+
   contents
 }
 
 fn read_sheet(folder: grants.Readable, name: Str, production: Production) -> Sheet {
   claim if succeeds {
-    result.name == name and was_read_from(result, folder, production)
+    result.name == name and is_csv_name(name) and was_read_from(result, folder, production)
   }
 
   if name.starts_with(".") { fail BadSheet { reason: "its name begins with a dot" } }

@@ -31,7 +31,7 @@ pub data BadLine {
   reason: Text,
 }
 
-// What's read from a line that isn't blank or off.
+// What's read from a line that isn't blank or skipped as off.
 type Line = call(Shift) | bad(BadLine)
 
 // `date` is none if the file's name doesn't give one.
@@ -121,7 +121,7 @@ fn parse_lines(name: Str, date: time.Date, text: Str, production: Production) ->
     invariant every line in lines { is_on(line, name, date, production) }
     invariant are_read_from(
       lines,
-      table[1..done].filter(line => is_filled(line) and not is_off_line(line, headings)),
+      table[1..done].filter(line => is_filled(line) and not is_skipped(line, headings)),
       headings,
       date,
       production,
@@ -158,6 +158,8 @@ fn is_off(row: Row) -> Bool {
 
 // Two stray quotes, such as ditto marks, make one cell of all the lines between them.
 fn may_hide_lines(row: Row) -> Bool {
+  claim if is_off_line(row.cells, row.headings) { result != is_skipped(row.cells, row.headings) }
+
   has_line_break(raw_cell(row, "person")) or has_line_break(raw_cell(row, "location"))
 }
 

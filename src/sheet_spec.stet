@@ -2,8 +2,8 @@
 
 part of sheet
 
-// True if each line below the header that isn't blank or off gives the sheet either one shift that
-// says the same, or one bad line.
+// True if each line below the header that isn't blank or skipped gives the sheet either one shift
+// that says the same, or one bad line.
 pub spec fn has_lines_of(found: Sheet, text: Str, production: Production) -> Bool {
   opaque
   any lines: List<Line> {
@@ -28,7 +28,7 @@ spec fn are_lines_of(found: [Line], text: Str, date: time.Date, production: Prod
   headings = header.map(heading => key_of(heading))
   are_read_from(
     found,
-    table[1..].filter(line => is_filled(line) and not is_off_line(line, headings)),
+    table[1..].filter(line => is_filled(line) and not is_skipped(line, headings)),
     headings,
     date,
     production,
@@ -89,6 +89,21 @@ spec fn is_off_line(line: [List<u8>], headings: [List<u8>]) -> Bool {
     and text_in(line, headings, "call") is some(call)
     and (call.lower_ascii() == "off" or call.lower_ascii() == "n/c" or call.lower_ascii() == "hold")
     and text_in(line, headings, "wrap") == ""
+}
+
+// An off line is only skipped if its name and its location can't have swallowed other lines.
+spec fn is_skipped(line: [List<u8>], headings: [List<u8>]) -> Bool {
+  opaque
+  is_off_line(line, headings)
+    and is_unbroken(line, headings, "person")
+    and is_unbroken(line, headings, "location")
+}
+
+spec fn is_unbroken(line: [List<u8>], headings: [List<u8>], column: Str) -> Bool {
+  headings.find_where(heading => heading == column) is some(at)
+    and line.get(at) is some(cell)
+    and not cell.has('\n')
+    and not cell.has('\r')
 }
 
 spec fn key_of(heading: [u8]) -> List<u8> {
