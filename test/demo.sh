@@ -22,8 +22,15 @@ mkdir "$work/year"
 } > "$work/sheet"
 for month in 01 02 03 04 05 06 07 08 09 10 11 12; do
   case $month in 02) last=28 ;; 04 | 06 | 09 | 11) last=30 ;; *) last=31 ;; esac
-  for day in $(seq -w 1 $last); do cp "$work/sheet" "$work/year/2027-$month-$day.csv"; done
+  for day in $(seq -w 1 $last); do
+    cp "$work/sheet" "$work/year/2027-$month-$day.csv"
+    printf '\377' > "$work/year/2027-$month-$day.pdf"
+  done
 done
+
+# These are passed over, like the PDFs. The first is sparse, and a read of the second would never end.
+truncate -s 64G "$work/year/Thumbs.db"
+mkfifo "$work/year/pipe"
 
 "$work/demo" "$work/year" "$work/year-reports" > "$work/printed"
 test "$(grep -c ',written,500,' "$work/year-reports/summary.csv")" = 365
