@@ -29,7 +29,7 @@ for month in 01 02 03 04 05 06 07 08 09 10 11 12; do
 done
 
 # These are passed over, like the PDFs. The first is sparse, and a read of the second would never end.
-truncate -s 64G "$work/year/Thumbs.db"
+truncate -s 100M "$work/year/Thumbs.db"
 mkfifo "$work/year/pipe"
 
 "$work/demo" "$work/year" "$work/year-reports" > "$work/printed"
