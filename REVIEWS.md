@@ -40,3 +40,37 @@ These put good calls in doubt:
 
 10. **A dated file for a day with no sheet isn't passed over, though the ticket says to pass over every name that doesn't end with `.csv`.** `2027-02-01 deal memo.pdf` is `UNREADABLE`, gets an `INCOMPLETE` report of its own, and makes the three first calls `UNCHECKED`. It's deliberate, and is the first open question in NOTES.md.
 11. **A PDF copy that's a link out of the folder.** `2027-03-02.pdf` is then `UNREADABLE`, and puts calls in doubt from the 2nd, though a PDF copy should change no report. README.md says so, but the reason that's given, "its name doesn't end with .csv", doesn't point to the link.
+
+## 2027-01-07, at 7d02eae
+
+**One bug found.** It takes an unusual name, but it passes a forced call as `ok`. This review looked where the one above didn't.
+
+### The bug: some styles of quote or dash make a name another person's
+The zone is America/Los_Angeles, Stage 4 is 0 minutes away, and the lookup gives 600 for both spellings. Each sheet has the header `person,call,wrap,location` and one line:
+
+    2027-03-01.csv    "Cy ""Bud"" Park",7:00,19:00,Stage 4
+    2027-03-02.csv    "Cy „Bud“ Park",7:00,23:00,Stage 4
+    2027-03-03.csv    "Cy ""Bud"" Park",7:00,19:00,Stage 4
+
+- **The right answer:** Cy is `ok` on the 2nd, and `FORCED` by 120 on the 3rd with a rest of 480. README.md says that people and locations are matched without regard to "the style of a quote or a dash", and `Cy “Bud” Park` on the 2nd does give that answer.
+- **What it did:** Cy is a `first call` on the 2nd, and `ok` on the 3rd with a rest of 2160. Every day is `written`, with nothing forced or unchecked. If the lookup knows only the first spelling, the 2nd is `UNCHECKED`, and the 3rd is still `ok`.
+
+It's the same with `Cy O'Neil` and `Cy O´Neil`. These aren't matched to a plain quote or hyphen either: `‚ ‛ ‟ « » ‹ › ＂ ＇ ′ ″`, a backtick, the Hawaiian `ʻ`, and the dashes `― − － ﹣ ﹘`. Nor is `'Bud'` matched to `"Bud"`. For a location the harm is less: with `Halle "A"` in the travel table, `Halle „A“` makes a `BAD LINE`.
+
+### What else was tried
+The package was put in a new program with `stet add`. README.md's example builds and runs as it's written. The rest used that or a caller that takes any zone, table and lookup.
+- All 598 time zones, around each clock change of 2011, 2024, 2027 and 2040, against Python's zoneinfo on the same zone data. All 328,100 calls agreed.
+- 300 random shoots with one thing changed. More travel or a longer turnaround never lessened a shortfall, and shuffling a sheet's lines changed no verdict. With 300 people on each of 40 units' sheets, the first of the tied lines was always the one judged.
+- An empty folder, an empty table, and the largest travel and turnaround that `Minutes` allows.
+- Unicode spaces in times and blank lines, `Icon\r`, `:Zone.Identifier` and Windows' reserved names among the sheets, odd names among the reports, and both folders reached through links.
+- 600 runs while a sheet was being rewritten in place, replaced, or renamed away and back. See 16 below.
+- 100,000 one-line sheets, 100,000 photos, 100,000 locations, and sheets padded to Excel's million rows. None took over 6 seconds, except that the one-line sheets took 9 with a tenth of them unreadable, and 34 with half.
+
+### For the owner to decide
+These follow the rules as they're written, but hide a forced call, and README.md doesn't warn of them. Unless it says otherwise, Cy is due 600 and works 7:00 to 19:00 from 1 March 2027, but wraps at 23:00 on the 2nd, so his call on the 3rd is forced by 120.
+
+12. **Clearing out old sheets erases a penalty that was already reported.** Run on 1 to 5 March, move the first two sheets out, and run again. The report for the 3rd is replaced, and Cy's `FORCED` becomes `first call`. That day is `written`, and the only sign is that the two earlier reports are `LEFT OVER`. Any office that starts a new folder each week has the same blind spot on its first day.
+13. **Two spellings that the lookup knows.** With `Cyrus Park` on the 2nd and `Cy Park` on the other days, he's a `first call` on the 2nd and `ok` on the 3rd. README.md's safeguard for a misspelled name is to clear every `UNCHECKED` row, but there's none if the lookup knows nicknames, or has a default.
+14. **A day of over 24 hours, written by the clock.** `7:00 AM,8:00 AM` on the 2nd is read as one hour, and a call at 2:00 PM on the 3rd is `ok` with a rest of 1800. Written as `7:00,32:00`, it's forced by 240.
+15. **The wrong year in a sheet's name.** With `2026-03-02.csv` for the 2nd, every day is `written`, and Cy is `ok` on the 3rd.
+16. **A run during a save that first renames the old sheet away.** If the folder is listed in that instant, the 2nd is a day off and Cy is `ok` on the 3rd. The only sign is `LEFT OVER`, if an earlier run reported that day. It was seen only with saves in a tight loop. A sheet that was rewritten in place, or replaced in one step, always gave `FORCED` or `UNCHECKED`.
