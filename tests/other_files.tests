@@ -2,7 +2,7 @@
 
 import io
 import system { FakeDisk }
-import ./week { ann, bo, report, rows_of, run, run_week, statuses, summary }
+import ./week { ann, bo, report, rows_of, run, run_week, set_sheet, statuses, summary }
 
 with Fs, Disk, FileInfo, FileControl = FakeDisk.new()
 
@@ -88,6 +88,48 @@ test "a day whose sheet was never exported isn't taken for a day off" {
   io.rename("sheets/2027-03-02.csv", "sheets/{name}")
   expect unreadable_names() == [name]
   expect statuses() == without_second_day
+}
+
+test "a second unit's sheet that was never exported is named, and puts its days in doubt" {
+  _ = run_plain_week()
+  set_sheet(2, [ann, bo])
+  name = each("2027-03-02 second unit.xlsx", "2027-03-02 second unit.csv.txt", "2027-03-02.B.xlsx")
+  Fs.write_file("sheets/{name}", "person,call,wrap,location\nCy,7:00,23:00,Stage 4\n")
+
+  reason = "no .csv file has its name, so export it or move it"
+  expect run().unreadable.map(found => (found.name, found.reason)) == [(name, reason)]
+  expect summary()[0] == "{name},UNREADABLE,,,,,{reason}"
+  expect report(2)[0].join(",") == ",UNREADABLE,,,,,,,,{name},{reason}"
+  expect statuses() == ["UNREADABLE UNCHECKED UNCHECKED"] + without_second_day[1..]
+}
+
+test "a sheet's copies change no report, but a map that's named for its day does" {
+  plain = run_plain_week()
+  Fs.write_file("sheets/2027-03-02 second unit.csv", "person,call,wrap,location\n")
+  for name in [
+    "2027-03-02.PDF",
+    "2027-03-02.csv.bak",
+    ".2027-03-02.csv.swp",
+    ".2027-03-02.xlsx.icloud",
+    "~$2027-03-02.xlsx",
+    "Map 2027-03-02.pdf",
+    "2027-03-02 Second Unit.xlsx",
+  ] {
+    add_file(name)
+  }
+
+  expect unreadable_names() == []
+  expect saved_files() == plain
+
+  add_file("2027-03-02 map.pdf")
+  expect unreadable_names() == ["2027-03-02 map.pdf"]
+  expect report(3)[2][..3].join(",") == "Cy,FORCED,120"
+  expect statuses() == [
+    "UNREADABLE UNCHECKED UNCHECKED UNCHECKED",
+    "UNCHECKED UNCHECKED FORCED",
+    "UNCHECKED UNCHECKED UNCHECKED",
+    "ok ok ok",
+  ]
 }
 
 test "whatever the disk does, a run fails or names the subfolder" {
