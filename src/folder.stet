@@ -3,6 +3,7 @@
 import grants
 import io
 import time
+import unicode
 import ./sheet { BadSheet, Production, Sheet, UnreadableSheet }
 
 pub data Contents { sheets: List<Sheet> = [], unreadable: List<UnreadableSheet> = [] }
@@ -47,6 +48,15 @@ spec fn is_other_name(name: Str, names: [Text]) -> Bool {
   not is_csv_name(name) and if date_of(name) is some(date) { has_csv_for(names, date) }
 }
 
+// True if `original` is a CSV file's name, and `name` is the same up to its last dot, or is all of
+// it with more after it.
+spec fn is_copy_of(name: Str, original: Str) -> Bool {
+  (plain, whole) = (plain_name(name), plain_name(original))
+  is_csv_name(original)
+    and date_of(original) == date_of(name)
+    and (whole == plain.cut_last('.').0 + ".csv" or plain.starts_with(whole))
+}
+
 spec fn was_no_folder(folder: grants.Readable, name: Str) -> Bool {
   any grants.Readable.list_names(source, path) failed error {
     identical(source, folder) and path == name and error.reason is :not_folder | :missing
@@ -64,6 +74,11 @@ spec fn could_be_folder(folder: grants.Readable, name: Str) -> Bool {
 
 // The day that a file is named for, even if it's hidden.
 fn date_of(name: Str) -> time.Date? { sheet.date_in_name(name.trim_prefix(".")) }
+
+// Leaves out what doesn't matter in telling a copy: case, a leading dot and a final .icloud.
+fn plain_name(name: Str) -> Text {
+  unicode.fold_full(name.trim_prefix(".")).trim_suffix(".icloud")
+}
 
 // Hidden files, such as .DS_Store and a spreadsheet's lock, aren't sheets. But one that's named for
 // a day may be all there is of that day's sheet, as .2027-03-01.csv.icloud is.
@@ -109,6 +124,17 @@ pub fn read_all(folder: grants.Readable, production: Production) -> Contents fai
         (name.starts_with(".") and sheet.date_in_name(name.trim_prefix(".")) is none)
           or accounts_for(result, name)
           or (not is_csv_name(name) and was_no_folder(folder, name))
+      }
+    }
+  }
+
+  // Nor is any file that's named for a day, unless it's a copy of a CSV file that isn't.
+  claim if succeeds {
+    any grants.Readable.list_names(source, path) returned names {
+      identical(source, folder) and path == "." and every name in names {
+        date_of(name) is none or accounts_for(result, name) or any original in names {
+          is_copy_of(name, original) and accounts_for(result, original)
+        }
       }
     }
   }

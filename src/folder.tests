@@ -80,6 +80,59 @@ test fate_of {
   ".2027-03-01/inside"          => "unreadable"
 }
 
+type MarchDay = Int where 1 <= it <= 2
+
+table Unit | label: Str {
+  first    | ""
+  second   | " second unit"
+  dotted   | ".b"
+  french   | " équipe"
+}
+
+table Format | ending: Str {
+  sheet      | ".csv"
+  workbook   | ".xlsx"
+  backup     | ".csv.old.bak"
+}
+
+// A file that holds one unit's calls for one day.
+data Paper {
+  day: MarchDay,
+  unit: Unit,
+  format: Format,
+  is_in_capitals: Bool,
+  is_hidden: Bool,
+  is_in_cloud: Bool,
+}
+
+fn Paper.name(self) -> Text {
+  var name = "2027-03-0{@day}{@unit.label}{@format.ending}"
+  if @is_hidden { name.insert(0, ".") }
+  if @is_in_cloud { name.add(".icloud") }
+  if @is_in_capitals { unicode.upper(name) } else { name }
+}
+
+// iCloud's stand-in for a sheet is always hidden.
+fn Paper.is_exported(self) -> Bool { @format is :sheet and (@is_hidden or not @is_in_cloud) }
+
+test "a unit's file is read or named, unless it's a copy of that unit's sheet for that day" (
+  papers: List<Paper>,
+) {
+  io.make_folders("sheets")
+  for paper in papers { Fs.write_file("sheets/{paper.name()}", good_sheet) }
+  contents = read_folder("sheets")
+
+  exported = papers.filter(paper => paper.is_exported())
+  for paper in papers {
+    is_read = paper.is_exported() and not paper.is_hidden
+    is_copy = not paper.is_exported()
+      and exported.any(other => other.day == paper.day and other.unit == paper.unit)
+    expect contents.sheets.any(found => found.name == paper.name()) == is_read
+    expect contents.unreadable.any(found => found.name == paper.name())
+      == (not is_read and not is_copy)
+  }
+}
+
 fn unreadable_names() -> List<Text> { read_folder("sheets").unreadable.map(found => found.name) }
 
 test "a link is passed over only if it's known not to lead to a folder" {
