@@ -1,8 +1,7 @@
 # Notes
 
 ## Open questions
-- Should a file such as `2027-03-02.xlsx` be passed over even if no `.csv` sheet has its date? The ticket passes over every such name, but this one may be that day's only sheet, never exported. The day would be taken for a day off, and a forced call after it would be `ok`, against rule 4. For now it stays an unreadable sheet. So does `.2027-03-02.csv.icloud`, which stands for a `.csv` sheet that's still in the cloud.
-- Should `2027-03-02 second unit.xlsx` be reported if that day's only sheet is `2027-03-02.csv`? It could be a sheet that was never exported, or a copy under another name, which must change no report. For now it's passed over.
+None.
 
 ## What must always hold
 1. My rest runs from my last wrap, plus the travel back, to my next call. It's never negative, and if I'm called before I'm back, I'm short by my whole turnaround.
@@ -15,13 +14,15 @@
 8. However a bad line's times or location are corrected, or a blank wrap is filled in, no call that was passed as fine turns out to be forced. This leaves out the limit that README.md gives for a call that's due 0.
 9. An open line, or a bad line that belongs to one person, changes nobody else's verdict.
 10. A folder with only good lines and readable sheets gets no `BAD LINE`, `INCOMPLETE` or note of doubt.
-11. Adding Thumbs.db, or a workbook or PDF copy of one of the sheets, changes no report.
+11. Adding Thumbs.db, or a workbook or PDF copy that has its sheet's name, changes no report.
 12. No `.csv` file is passed over, unless its name begins with a dot that no date follows.
+13. A file whose name begins with a date is read or named in the report, unless it's a copy of a `.csv` file that is.
 
 ## Other rules
 - Someone whose required turnaround is 0 is never flagged, even if they're called before they're back.
 - Every good or open line is a call, so a short gap in a split day is forced. A working day belongs on one line.
-- A file whose name doesn't end with `.csv`, in any case, is passed over unread, apart from those in the first open question. A subfolder is an unreadable sheet, and so is anything that can't be told from one, such as a link that leads out of the folder.
+- A name with no dot is compared whole, so `2027-03-02` is a copy of `2027-03-02.csv`.
+- A `.csv` file needn't be readable to have copies, and iCloud's stand-in for one has them too.
 - A sheet is unreadable only for a fault in its name, its header or the file itself. Text that isn't valid CSV, such as a stray or unclosed quote, is a fault in the file.
 - An off line has a name, a call of OFF, N/C or HOLD in any case, a blank wrap and as many cells as the header. It isn't a call, gets no row and puts nobody in doubt, whatever its location and whether or not the lookup knows the name. But a CR or an LF in its name or location makes it a bad line, whose reason says that a cell holds a line break.
 - An open line is good but for its blank wrap. Its call is judged, and no rest is measured from it. Even as a repeat, it puts that person's later calls in doubt, except those measured from a return at or after 47:59 on its sheet's date plus its own travel.

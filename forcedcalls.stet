@@ -32,8 +32,8 @@ pub type Verdict = turnaround.Verdict
 // both `unreadable` and `bad_lines`. The summary says UNFINISHED from before the first day's report
 // is saved until after the last.
 //
-// A file whose name doesn't end with .csv is passed over, unless it may be all there is of a sheet.
-// README.md says what may be kept in the folder.
+// A file whose name begins with a date and doesn't end with .csv is an unreadable sheet, unless
+// it's a copy that has its sheet's name. README.md says what else may be kept in the folder.
 //
 // - `clocks` is the time zone that the sheets are written in.
 // - `required_turnaround` gets a name as a sheet spells it, less any extra spaces, and that sheet's

@@ -39,15 +39,6 @@ spec fn is_csv_name(name: Str) -> Bool {
     or (name.starts_with(".") and name.lower_ascii().ends_with(".csv.icloud"))
 }
 
-spec fn has_csv_for(names: [Text], date: time.Date) -> Bool {
-  any name in names { is_csv_name(name) and date_of(name) == date }
-}
-
-// True if it isn't a CSV file's name, and either has no date or has the same as a CSV file.
-spec fn is_other_name(name: Str, names: [Text]) -> Bool {
-  not is_csv_name(name) and if date_of(name) is some(date) { has_csv_for(names, date) }
-}
-
 // True if `original` is a CSV file's name, and `name` is the same up to its last dot, or is all of
 // it with more after it.
 spec fn is_copy_of(name: Str, original: Str) -> Bool {
@@ -55,6 +46,12 @@ spec fn is_copy_of(name: Str, original: Str) -> Bool {
   is_csv_name(original)
     and date_of(original) == date_of(name)
     and (whole == plain.cut_last('.').0 + ".csv" or plain.starts_with(whole))
+}
+
+// True if it isn't a CSV file's name, and either has no date or is a copy's.
+spec fn is_other_name(name: Str, names: [Text]) -> Bool {
+  not is_csv_name(name)
+    and (date_of(name) is none or any original in names { is_copy_of(name, original) })
 }
 
 spec fn was_no_folder(folder: grants.Readable, name: Str) -> Bool {
@@ -92,16 +89,28 @@ fn is_csv(name: Str) -> Bool {
   lower.ends_with(".csv") or (name.starts_with(".") and lower.ends_with(".csv.icloud"))
 }
 
-fn csv_dates_in(names: [Text]) -> Set<time.Date> {
-  claim every date: time.Date { result.has(date) == has_csv_for(names, date) }
+// The plain names of each date's CSV files.
+type Originals = Set<(time.Date, Text)>
 
-  Set.of(names.filter_map(name => if is_csv(name) { date_of(name) } else { none }))
+fn originals_in(names: [Text]) -> Originals {
+  Set.of(names.filter_map(name => {
+    if is_csv(name) { (try date_of(name), plain_name(name)) } else { none }
+  }))
 }
 
-// A workbook or a PDF whose date has no CSV file may be that day's sheet, never exported. If it
-// were passed over, the day would be taken for a day off.
-fn may_be_sheet(name: Str, csv_dates: Set<time.Date>) -> Bool {
-  is_csv(name) or (date_of(name) is some(date) and not csv_dates.has(date))
+// A dated file that isn't a copy may be a sheet that was never exported, such as a second unit's.
+// If it were passed over, its people would be taken to have had the day off.
+fn may_be_sheet(name: Str, originals: Originals) -> Bool {
+  if is_csv(name) { return true }
+  date = date_of(name) else return false
+  plain = plain_name(name)
+  if originals.has((date, plain.cut_last('.').0 + ".csv")) { return false }
+  for end in 0..=plain.size {
+    start = plain.first_bytes(end)
+    if start.ends_with(".csv") and originals.has((date, start)) { return false }
+  }
+
+  true
 }
 
 // This lists it, since `stat` wouldn't follow a link to a folder. A file such as a lock may have
@@ -177,7 +186,7 @@ pub fn read_all(folder: grants.Readable, production: Production) -> Contents fai
 
   var contents = Contents {}
   names = folder.list_names(".")
-  csv_dates = csv_dates_in(names)
+  originals = originals_in(names)
   for at, name in names {
     invariant every done in names[..at] {
       is_clutter(done)
@@ -200,7 +209,7 @@ pub fn read_all(folder: grants.Readable, production: Production) -> Contents fai
     }
 
     if is_clutter(name) { continue }
-    if not may_be_sheet(name, csv_dates) and not may_be_subfolder(folder, name) { continue }
+    if not may_be_sheet(name, originals) and not may_be_subfolder(folder, name) { continue }
     found = read_sheet(folder, name, production) catch BadSheet { reason } {
       contents.unreadable.push(UnreadableSheet { name, date: date_of(name), reason })
       continue
@@ -221,12 +230,13 @@ fn read_sheet(folder: grants.Readable, name: Str, production: Production) -> She
     result.name == name and is_csv_name(name) and was_read_from(result, folder, production)
   }
 
+  if not is_csv(name) and date_of(name) is not none {
+    fail BadSheet { reason: "no .csv file has its name, so export it or move it" }
+  }
+
   if name.starts_with(".") { fail BadSheet { reason: "its name begins with a dot" } }
   date = sheet.date_in_name(name)
     else fail BadSheet { reason: "its name doesn't begin with a date such as 2027-03-01" }
-  if not name.lower_ascii().ends_with(".csv") {
-    fail BadSheet { reason: "its name doesn't end with .csv" }
-  }
 
   text = folder.read_text(name) catch error {
     if error.reason is :canceled { fail error }

@@ -19,7 +19,7 @@ test "every file that may be a sheet is either read, or named with the reason" {
     "._2027-03-01 B.CSV",
     ".~lock.2027-03-01 B.CSV#",
     "2027-03-01 B.CSV",
-    "2027-03-01.pdf",
+    "2027-03-01 B.pdf",
     "2027-03-02.pdf",
     "Thumbs.db",
     "monday.csv",
@@ -36,7 +36,7 @@ test "every file that may be a sheet is either read, or named with the reason" {
   expect contents.sheets.map(found => found.name) == ["2027-03-01 B.CSV"]
   undated = "its name doesn't begin with a date such as 2027-03-01"
   expect contents.unreadable.map(found => (found.name, found.date, found.reason)) == [
-    ("2027-03-02.pdf", date("2027-03-02"), "its name doesn't end with .csv"),
+    ("2027-03-02.pdf", date("2027-03-02"), "no .csv file has its name, so export it or move it"),
     ("2027-03-03.csv", date("2027-03-03"), "a quote isn't closed, on line 2"),
     ("2027-03-04.csv", date("2027-03-04"), "it isn't UTF-8 text"),
     ("2027-03-05.csv", date("2027-03-05"), "it's a folder"),
@@ -62,7 +62,10 @@ fn fate_of(path: Str) -> Str {
 test fate_of {
   "2027-03-01 B.cSv"            => "read"
   "2027-03-01.pdf.csv"          => "read"
-  "2027-03-01 for the crew.pdf" => "passed over"
+  "2027-03-01"                  => "passed over"
+  "2027-03-01.csv copy.txt"     => "passed over"
+  "2027-03-01.csv~"             => "passed over"
+  "2027-03-01.csv.icloud"       => "passed over"
   "2027-03-01.csv.bak"          => "passed over"
   ".2027-03-01.csv.swp"         => "passed over"
   ".2027-03-01.pdf.icloud"      => "passed over"
@@ -74,6 +77,12 @@ test fate_of {
   "crew list.CSV"               => "unreadable"
   ".2027-03-01.csv"             => "unreadable"
   ".2027-03-01 B.CSV.icloud"    => "unreadable"
+  "2027-03-01 for the crew.pdf" => "unreadable"
+  "2027-03-01 .xlsx"            => "unreadable"
+  "2027-03-01 B"                => "unreadable"
+  "2027-03-01.xlsx.bak"         => "unreadable"
+  ".2027-03-01 B.xlsx"          => "unreadable"
+  "2027-03-02.csv.icloud"       => "unreadable"
   "2027-03-02.xlsx"             => "unreadable"
   ".2027-03-02.xlsx.icloud"     => "unreadable"
   "2027-03-01.pdf/inside"       => "unreadable"
