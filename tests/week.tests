@@ -30,12 +30,16 @@ pub table required_turnaround(person: Str) -> Minutes? {
 }
 
 pub fn run() -> Ledger {
+  run_with([("Stage 4", 0), ("Ranch", 45)], required_turnaround)
+}
+
+pub fn run_with(locations: [(Text, Minutes)], lookup: readonly fn(Str) -> Minutes?) -> Ledger {
   forcedcalls.write_reports(
     grants.readable("sheets"),
     grants.writable("reports"),
-    TravelTable([("Stage 4", 0), ("Ranch", 45)]),
+    TravelTable(locations),
     los_angeles(),
-    (person, _) => required_turnaround(person),
+    (person, _) => lookup(person),
   )
 }
 
