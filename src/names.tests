@@ -1,5 +1,7 @@
 // The claims use `key` to say who is the same person, so only these tests can show it to be wrong.
 
+import ./samples { dashes, quotes }
+
 fn characters_where(is_wanted: fn(Char) -> Bool) -> List<Char> {
   var found = List<Char>()
   for code in 0..0x110000 {
@@ -25,8 +27,17 @@ test "no letter's case or encoding makes a name someone else's" {
 }
 
 test "no style of quote or dash makes a name someone else's" {
-  for marks in ["'‘’ʼ", "\"“”", "-\u{2010}\u{2011}\u{2012}–—"] {
+  for marks in [quotes, dashes] {
     expect Set.of(marks.char_list().map(mark => key("A{mark}B"))).size == 1
+  }
+}
+
+test "nothing else is taken for a quote or a dash" {
+  (marks, plain) = each((quotes, "A'B"), (dashes, "A-B"))
+  wanted = key(plain)
+  for found in characters_where(character => key("A{character}B") == wanted) {
+    // Unicode has a second code for ` and for ´.
+    expect marks.contains(unicode.nfd("{found}"))
   }
 }
 

@@ -1,6 +1,9 @@
 // How the style of a quote or a dash is treated, in names and locations.
 
+import forcedcalls { Verdict }
+import sim
 import system { FakeDisk }
+import /src/samples { dashes, quotes }
 import ./week { ann, bo, cy, report, required_turnaround, rows_of, run_with, set_sheet, statuses }
 
 with Fs, Disk, FileInfo, FileControl = FakeDisk.new()
@@ -45,4 +48,39 @@ test "a location is found whatever its style of quote" {
   expect run_with([("Stage 4", 0), (`Halle "A"`, 30)], required_turnaround).bad_lines == []
   expect rows_of("Cy", 3) == ["FORCED,150,450,"]
   expect report(3)[2][7] == "Halle «A»"
+}
+
+// A capital sigma's lower case depends on what's beside it, and an accent may join what's before
+// it.
+type Piece = quote | dash | letter | sigma | accent | space
+
+// Writes each mark in a style of its own.
+fn spell(pieces: [Piece], style: fn(Str) -> Char) -> Text {
+  "A"
+    + pieces
+      .map(piece => match piece {
+        :quote => "{style(quotes)}"
+        :dash => "{style(dashes)}"
+        :letter => "i"
+        :sigma => "Σ"
+        :accent => "\u{301}"
+        :space => " "
+      })
+      .join("")
+}
+
+fn any_style(marks: Str) -> Char { sim.one_of(marks.char_list()) }
+
+test "however the quotes and dashes in a name and a location are swapped, the verdicts stay" (
+  person: List<Piece>,
+  location: List<Piece>,
+) {
+  for day in 1..=3 {
+    wrap = if day == 2 { "23:00" } else { "19:00" }
+    set_sheet(day, [line_of(spell(person, any_style), wrap, spell(location, any_style))])
+  }
+
+  found = run_with([(spell(location, any_style), 30)], _ => 600)
+  expect found.days.flat_map(day => day.turnarounds.map(call => call.verdict()))
+    == [Verdict.first_call, :rested, :forced(150)]
 }
