@@ -17,6 +17,7 @@ None.
 11. Adding Thumbs.db, or a workbook or PDF copy that has its sheet's name, changes no report.
 12. No `.csv` file is passed over, unless its name begins with a dot that no date follows.
 13. A file whose name begins with a date is read or named in the report, unless it's a copy of a `.csv` file that is.
+14. Swapping one of README.md's quotes or dashes for another, in a name or a location, changes no verdict, if the lookup gives the same answer.
 
 ## Other rules
 - Someone whose required turnaround is 0 is never flagged, even if they're called before they're back.
@@ -38,7 +39,7 @@ None.
 - All the sheets are in one time zone, wherever their locations are.
 - An unreadable sheet puts a call in doubt if it's dated from the person's previous sheet to the day of the call, or on any day up to a first call. So does any other that could hold an earlier call with a later return, counting a wrap as late as 47:59 and the longest travel in the table. One with no date puts every call in doubt, and is named in every day's report.
 - A sheet with a header and no lines is a day with no calls. A day with no sheet is a day off, and gets no report.
-- A travel table that gives one location two different times is refused.
+- A travel table that gives one location two different times is refused, even under two spellings that match, such as `Halle "A"` and `Halle 'A'`.
 - The report folder is made if it's missing. Each run replaces its reports, and removes nothing.
 - Each report is saved whole. The summary is the only file that a run saves twice, and if its first save fails, no report changes.
 - A cell that a spreadsheet would run as a formula gets a ' before it.

@@ -33,9 +33,12 @@ pub fn key(name: Str) -> Text {
 
 fn plain_form(character: Char) -> Char {
   match character {
-    '‘' | '’' | 'ʼ' => '\''
-    '“' | '”' => '"'
-    '\u{2010}'..='\u{2014}' => '-'
+    // Curly and low quotes, guillemets and primes.
+    '"' | '\u{2018}'..='\u{201f}' | '«' | '»' | '‹' | '›' | '\u{2032}' | '\u{2033}' => '\''
+    // Full-width quotes, and the accents and letters that are typed for an apostrophe.
+    '\u{ff02}' | '\u{ff07}' | '`' | '´' | '\u{2bb}' | '\u{2bc}' => '\''
+    // Hyphens and dashes, the minus sign, and their small and full-width forms.
+    '\u{2010}'..='\u{2015}' | '\u{2212}' | '\u{fe58}' | '\u{fe63}' | '\u{ff0d}' => '-'
     // In capitals, a Turkish ı can't be told from an English i.
     'ı' => 'i'
     else => character

@@ -46,3 +46,4 @@ test "a location is found however it's typed" {
 }
 
 expect TravelTable([("Pier", 20), ("pier", 25)]) fails ConflictingLocation { location: "pier" }
+expect TravelTable([(`Halle "A"`, 30), ("Halle 'A'", 40)]) fails ConflictingLocation { .. }
