@@ -5,8 +5,8 @@ import grants
 import system { FakeDisk }
 import /src/samples { date, los_angeles }
 import ./week {
-  ann, bo, cy, report, required_turnaround, rows_of, run, run_week, saved_table, set_sheet,
-  statuses, summary,
+  ann, bo, cy, report, required_turnaround, rows_of, run, run_week, run_with, saved_table,
+  set_sheet, statuses, summary,
 }
 
 with Fs, Disk, FileInfo, FileControl = FakeDisk.new()
@@ -118,6 +118,49 @@ test "ditto marks that begin on an off line can't hide the next line's wrap" {
     "UNCHECKED UNCHECKED UNCHECKED",
     "ok ok ok",
   ]
+}
+
+test "ditto marks in the person column can't hide the lines between them" {
+  ditto = `",13:00,19:00,Stage 4`
+  _ = run_week([
+    "Ann,7:00,11:00,Stage 4",
+    ditto,
+    "Cy,7:00,23:00,Stage 4",
+    "Bo,7:00,11:00,Stage 4",
+    ditto,
+  ])
+  if each(false, true) { _ = run_with([("Stage 4", 0)], _ => 600) }
+
+  expect report(2).map(row => row[0]) == ["", "Ann"]
+  expect report(2)[0][10] == "line 3: a cell holds a line break, so look for a stray quote"
+  expect summary()[2] == "turnaround-2027-03-02.csv,INCOMPLETE,1,0,1,0,"
+  expect statuses() == [
+    "BAD LINE UNCHECKED",
+    "UNCHECKED UNCHECKED UNCHECKED",
+    "UNCHECKED UNCHECKED UNCHECKED",
+    "ok ok ok",
+  ]
+}
+
+test "a name that only ends with a line break makes a bad line that could be anybody's" {
+  _ = run_week([ann, "\"Bo\n\",7:00,19:00,Stage 4", "Cy,7:00,23:00,Stage 4"])
+  expect report(2).map(row => row[0]) == ["", "Ann", "Cy"]
+  expect rows_of("Cy", 3) == ["FORCED,120,480,a later wrap may be on line 3 of 2027-03-02.csv"]
+  expect statuses() == [
+    "BAD LINE UNCHECKED UNCHECKED",
+    "UNCHECKED UNCHECKED FORCED",
+    "UNCHECKED UNCHECKED UNCHECKED",
+    "ok ok ok",
+  ]
+}
+
+test "a call may have a note of two lines" {
+  _ = run_week([])
+  lines = "{ann},\n{bo},\"back\ntomorrow\"\nCy,7:00,23:00,Stage 4,\n"
+  Fs.write_file("sheets/2027-03-02.csv", "person,call,wrap,location,notes\n{lines}")
+  _ = run()
+  expect statuses() == ["ok ok ok", "ok ok FORCED", "ok ok ok", "ok ok ok"]
+  expect rows_of("Cy", 3) == ["FORCED,120,480,"]
 }
 
 test "an off line may have a note of two lines" {
