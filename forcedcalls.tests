@@ -375,7 +375,15 @@ table Season | first_day: Str {
 }
 
 // How a line is written down, whatever was worked.
-type Form = whole | no_wrap | off | bad_wrap | bad_place | misspelled_and_bad | off_and_broken
+type Form =
+  | whole
+  | no_wrap
+  | off
+  | bad_wrap
+  | bad_place
+  | misspelled_and_bad
+  | off_and_broken
+  | broken_name
 
 data Line {
   person: Person,
@@ -401,13 +409,15 @@ fn Line.is_bad(self) -> Bool {
   match @form {
     :whole | :no_wrap => @is_refused()
     :off => false
-    :bad_wrap | :bad_place | :misspelled_and_bad | :off_and_broken => true
+    :bad_wrap | :bad_place | :misspelled_and_bad | :off_and_broken | :broken_name => true
   }
 }
 
 fn Line.is_call(self) -> Bool { @form is not :off and not @is_bad() }
 
-fn Line.is_anybodys(self) -> Bool { @form is :misspelled_and_bad | :off_and_broken }
+fn Line.is_anybodys(self) -> Bool {
+  @form is :misspelled_and_bad | :off_and_broken | :broken_name
+}
 
 fn Line.text(self) -> Text {
   (name, place) = (@person.name, @place.name)
@@ -420,6 +430,7 @@ fn Line.text(self) -> Text {
     :bad_place => "{name},{call},{wrap},Moon"
     :misspelled_and_bad => "{name}x,{call},TBD,{place}"
     :off_and_broken => "{name},OFF,,\"{place}\n\""
+    :broken_name => "\"{name}\n\",{call},{wrap},{place}"
   }
 }
 

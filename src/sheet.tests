@@ -190,6 +190,15 @@ test "a line break in an off line's name or location makes a bad line that could
   expect parsed("person,call,wrap,location\n{line}").bad_lines.map(bad => bad.person) == [none]
 }
 
+test "so does one in any line's name, whatever else is on the line or missing from it" {
+  cut = each("\n", "\r", "\r\n")
+  name = each("{cut}Ann", "Ann{cut}Lee", "Ann{cut}", cut)
+  rest = each(",7:00,19:00,Stage", ",7:00,,Stage", ",7:00,TBD,Moon", ",OFF,,", ",,,", ",7:00", "")
+  line = "\"{name}\"{rest}"
+  expect refusal_of_line(line) == "line 3: a cell holds a line break, so look for a stray quote"
+  expect parsed("person,call,wrap,location\n{line}").bad_lines.map(bad => bad.person) == [none]
+}
+
 // The numbers of calls and of bad lines that a line gives.
 fn counts_for(line: Str) -> (Int, Int) {
   found = parsed("location,notes,wrap,call,person\n{line}\n")

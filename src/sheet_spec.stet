@@ -123,7 +123,8 @@ spec fn is_read_from(
   production: Production,
 ) -> Bool {
   opaque
-  text_in(line, headings, "person") == shift.person
+  is_unbroken(line, headings, "person")
+    and text_in(line, headings, "person") == shift.person
     and names.key(shift.person) returns _
     and shift.person_key == names.key(shift.person)
     and text_in(line, headings, "location") == shift.location
