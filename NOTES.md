@@ -18,6 +18,7 @@ None.
 12. No `.csv` file is passed over, unless its name begins with a dot that no date follows.
 13. A file whose name begins with a date is read or named in the report, unless it's a copy of a `.csv` file that is.
 14. Swapping one of README.md's quotes or dashes for another, in a name or a location, changes no verdict, if the lookup gives the same answer.
+15. No call is read from a line with a line break in its name.
 
 ## Other rules
 - Someone whose required turnaround is 0 is never flagged, even if they're called before they're back.
@@ -25,7 +26,8 @@ None.
 - A name with no dot is compared whole, so `2027-03-02` is a copy of `2027-03-02.csv`.
 - A `.csv` file needn't be readable to have copies, and iCloud's stand-in for one has them too.
 - A sheet is unreadable only for a fault in its name, its header or the file itself. Text that isn't valid CSV, such as a stray or unclosed quote, is a fault in the file.
-- An off line has a name, a call of OFF, N/C or HOLD in any case, a blank wrap and as many cells as the header. It isn't a call, gets no row and puts nobody in doubt, whatever its location and whether or not the lookup knows the name. But a CR or an LF in its name or location makes it a bad line, whose reason says that a cell holds a line break.
+- An off line has a name, a call of OFF, N/C or HOLD in any case, a blank wrap and as many cells as the header. It isn't a call, gets no row and puts nobody in doubt, whatever its location and whether or not the lookup knows the name.
+- A CR or an LF in any line's name, or in an off line's location, makes a bad line, even if the line is otherwise blank. Its reason says that a cell holds a line break, whatever else is wrong with it.
 - An open line is good but for its blank wrap. Its call is judged, and no rest is measured from it. Even as a repeat, it puts that person's later calls in doubt, except those measured from a return at or after 47:59 on its sheet's date plus its own travel.
 - Any other line that isn't good or blank is a bad line. It isn't a call, and it puts the calls of the person it names in doubt as an unreadable sheet of its date would.
 - A bad line could be anybody's, and puts everyone in doubt, if it has the wrong number of cells, any of its cells holds a CR or an LF, or its name is blank or unknown to the lookup on its sheet's date. An unknown name on any other line puts nobody else in doubt.

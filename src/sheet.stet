@@ -121,7 +121,7 @@ fn parse_lines(name: Str, date: time.Date, text: Str, production: Production) ->
     invariant every line in lines { is_on(line, name, date, production) }
     invariant are_read_from(
       lines,
-      table[1..done].filter(line => is_filled(line) and not is_skipped(line, headings)),
+      table[1..done].filter(line => not is_skipped(line, headings)),
       headings,
       date,
       production,
@@ -130,10 +130,8 @@ fn parse_lines(name: Str, date: time.Date, text: Str, production: Production) ->
     prove reader.row == table[done]
     spec done += 1
     prove table[1..done] == table[1..done - 1] + [table[done - 1]]
-    prove is_filled(reader.row) == not reader.row.all(cell => cell.is_blank())
-    if reader.row.all(cell => cell.is_blank()) { continue }
     row = Row { cells: reader.row, headings, line: reader.line }
-    if is_off(row) and not may_hide_lines(row) { continue }
+    if can_skip(row) { continue }
     lines.push(parse_line(name, date, row, production))
   }
 
@@ -142,6 +140,14 @@ fn parse_lines(name: Str, date: time.Date, text: Str, production: Production) ->
 
 // A line of a sheet, with the keys of the names in its header, and its number in the file.
 data Row { cells: [Text], headings: [Text], line: Size }
+
+fn can_skip(row: Row) -> Bool {
+  claim result == is_skipped(row.cells, row.headings)
+
+  is_blank = row.cells.all(cell => cell.is_blank())
+  prove is_filled(row.cells) != is_blank
+  (is_blank or is_off(row)) and not may_hide_lines(row)
+}
 
 // O/C isn't among these, since someone who was on call may have worked.
 const off_words: List<Text> = ["off", "n/c", "hold"]
@@ -158,9 +164,14 @@ fn is_off(row: Row) -> Bool {
 
 // Two stray quotes, such as ditto marks, make one cell of all the lines between them.
 fn may_hide_lines(row: Row) -> Bool {
-  claim if is_off_line(row.cells, row.headings) { result != is_skipped(row.cells, row.headings) }
+  has_line_break_in(row, "person") or (has_line_break_in(row, "location") and is_off(row))
+}
 
-  has_line_break(raw_cell(row, "person")) or has_line_break(raw_cell(row, "location"))
+// The row may be too short to have that column.
+fn has_line_break_in(row: Row, column: Str) -> Bool {
+  claim result == is_broken(row.cells, row.headings, column)
+
+  row.cells.get(position_of(row, column)) is some(text) and has_line_break(text)
 }
 
 fn has_line_break(text: Str) -> Bool { text.has('\n') or text.has('\r') }
@@ -198,13 +209,13 @@ fn parse_shift(name: Str, date: time.Date, row: Row, production: Production) -> 
     is_read_from(result, row.cells, row.headings, date, production)
   }
 
+  if may_hide_lines(row) {
+    fail BadSheet { reason: "a cell holds a line break, so look for a stray quote" }
+  }
+
   // A comma that's missing or unquoted would put cells under the wrong headings.
   if row.cells.size != row.headings.size {
     fail BadSheet { reason: "it has a different number of cells than the header" }
-  }
-
-  if may_hide_lines(row) and is_off(row) {
-    fail BadSheet { reason: "a cell holds a line break, so look for a stray quote" }
   }
 
   person = cell(row, "person")
@@ -256,16 +267,14 @@ fn location_and_travel(row: Row, production: Production) -> (Text, Minutes) {
   (location, travel)
 }
 
-fn raw_cell(row: Row, column: Str) -> Str {
-  at = row.headings.find_where(heading => heading == column)
-    else panic("the header has been checked")
-  row.cells[at]
+fn position_of(row: Row, column: Str) -> Size {
+  row.headings.find_where(heading => heading == column) else panic("the header has been checked")
 }
 
 fn cell_text(row: Row, column: Str) -> Text {
   claim text_in(row.cells, row.headings, column) == result
 
-  names.tidy(raw_cell(row, column))
+  names.tidy(row.cells[position_of(row, column)])
 }
 
 fn cell(row: Row, column: Str) -> Text {

@@ -210,7 +210,8 @@ test counts_for {
   ",\"a\nb\",,OFF,Ann"          => (0, 0)
   ",,\"\n\",\"OFF\n\",Ann"      => (0, 0)
   "\"Stage\n\",,19:00,7:00,Ann" => (1, 0)
-  "Stage,,,7:00,\"Ann\nLee\""   => (1, 0)
+  "Stage,,,7:00,\"Ann\nLee\""   => (0, 1)
+  "\"\n\",\"\n\",,,"            => (0, 0)
 }
 
 expect refusal_of_line("Ann,7:00,19:00,\"Moon\nBase\"")

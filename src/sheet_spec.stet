@@ -2,7 +2,7 @@
 
 part of sheet
 
-// True if each line below the header that isn't blank or skipped gives the sheet either one shift
+// True if each line below the header that isn't skipped gives the sheet either one shift
 // that says the same, or one bad line.
 pub spec fn has_lines_of(found: Sheet, text: Str, production: Production) -> Bool {
   opaque
@@ -28,7 +28,7 @@ spec fn are_lines_of(found: [Line], text: Str, date: time.Date, production: Prod
   headings = header.map(heading => key_of(heading))
   are_read_from(
     found,
-    table[1..].filter(line => is_filled(line) and not is_skipped(line, headings)),
+    table[1..].filter(line => not is_skipped(line, headings)),
     headings,
     date,
     production,
@@ -91,19 +91,18 @@ spec fn is_off_line(line: [List<u8>], headings: [List<u8>]) -> Bool {
     and text_in(line, headings, "wrap") == ""
 }
 
-// An off line is only skipped if its name and its location can't have swallowed other lines.
+// Blank and off lines are skipped, but not with a line break in the name or an off line's location.
 spec fn is_skipped(line: [List<u8>], headings: [List<u8>]) -> Bool {
   opaque
-  is_off_line(line, headings)
-    and is_unbroken(line, headings, "person")
-    and is_unbroken(line, headings, "location")
+  not is_broken(line, headings, "person")
+    and (not is_filled(line)
+      or (is_off_line(line, headings) and not is_broken(line, headings, "location")))
 }
 
-spec fn is_unbroken(line: [List<u8>], headings: [List<u8>], column: Str) -> Bool {
+spec fn is_broken(line: [List<u8>], headings: [List<u8>], column: Str) -> Bool {
   headings.find_where(heading => heading == column) is some(at)
     and line.get(at) is some(cell)
-    and not cell.has('\n')
-    and not cell.has('\r')
+    and (cell.has('\n') or cell.has('\r'))
 }
 
 spec fn key_of(heading: [u8]) -> List<u8> {
@@ -123,7 +122,7 @@ spec fn is_read_from(
   production: Production,
 ) -> Bool {
   opaque
-  is_unbroken(line, headings, "person")
+  not is_broken(line, headings, "person")
     and text_in(line, headings, "person") == shift.person
     and names.key(shift.person) returns _
     and shift.person_key == names.key(shift.person)
