@@ -35,6 +35,9 @@ pub type Verdict = turnaround.Verdict
 // A file whose name begins with a date and doesn't end with .csv is an unreadable sheet, unless
 // it's a copy that has its sheet's name. README.md says what else may be kept in the folder.
 //
+// Each run replaces the earlier verdicts, and a first call isn't checked against sheets in another
+// folder, so keep a shoot's sheets together.
+//
 // - `clocks` is the time zone that the sheets are written in.
 // - `required_turnaround` gets a name as a sheet spells it, less any extra spaces, and that sheet's
 //   date. It returns the minutes of rest that the person is due before that day's call, or none if

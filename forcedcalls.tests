@@ -315,7 +315,7 @@ test "a second run replaces the reports, and points out one whose sheet has gone
   expect saved_lines("summary.csv")[1..] == [
     "turnaround-2027-02-28.csv,written,1,0,0,0,",
     "turnaround-2027-03-02.csv,written,1,0,0,0,",
-    "turnaround-2027-03-01.csv,LEFT OVER,,,,,that day has no sheet now",
+    `turnaround-2027-03-01.csv,LEFT OVER,,,,,"that day has no sheet now, so it counts as a day off"`,
   ]
 }
 

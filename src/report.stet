@@ -115,6 +115,8 @@ const summary_columns: List<Text> = [
   "file", "status", "calls", "forced", "unchecked", "repeats", "note",
 ]
 
+const left_over_note = "that day has no sheet now, so it counts as a day off"
+
 // Stands in for the summary while a run is saving the days' reports.
 pub fn unfinished_summary_text() -> Text {
   claim is_unfinished_summary(result)
@@ -143,7 +145,7 @@ fn summary_table(found: Ledger, saved_names: [Text]) -> List<List<Text>> {
   table.append(found.unreadable.map(sheet => file_row(sheet.name, "UNREADABLE", sheet.reason)))
   table.append(found.bad_lines.map(bad => file_row(bad.sheet, "BAD LINE", bad.reason)))
   table.append(found.days.map(day => summary_row(day, found.unreadable)))
-  table.append(left_over.map(name => file_row(name, "LEFT OVER", "that day has no sheet now")))
+  table.append(left_over.map(name => file_row(name, "LEFT OVER", left_over_note)))
   table
 }
 

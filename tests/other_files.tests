@@ -1,4 +1,4 @@
-// How the files that an office keeps beside its sheets are treated.
+// How the files that an office keeps beside its sheets, or moves away from them, are treated.
 
 import io
 import system { FakeDisk }
@@ -137,4 +137,22 @@ test "whatever the disk does, a run fails or names the subfolder" {
   add_file("old/2027-02-28.csv")
   names = simulate(() => some(unreadable_names()) catch _ { none }) else return
   expect names.has("old")
+}
+
+test "sheets that are moved out count as days off, and the summary says so" {
+  before = run_plain_week()
+  _ = run()
+  io.make_folders("archive")
+  for day in 1..=2 {
+    io.rename("sheets/2027-03-0{day}.csv", "archive/2027-03-0{day}.csv")
+  }
+
+  _ = run()
+
+  expect statuses()[1..] == ["first call first call first call", "ok ok ok", "ok ok ok"]
+  left_over: List<Text> = ["turnaround-2027-03-01.csv", "turnaround-2027-03-02.csv"]
+  expect saved_files().filter(file => left_over.has(file.0)) == before[1..3]
+  expect summary()[3..] == left_over.map(
+    name => "{name},LEFT OVER,,,,,that day has no sheet now, so it counts as a day off"
+  )
 }
