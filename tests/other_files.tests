@@ -1,5 +1,6 @@
 // How the files that an office keeps beside its sheets, or moves away from them, are treated.
 
+import file_details
 import io
 import system { FakeDisk }
 import ./week { ann, bo, report, rows_of, run, run_week, set_sheet, statuses, summary }
@@ -65,6 +66,22 @@ test "a subfolder, or a CSV file with no date, still puts every call in doubt" {
   expect report(1).map(row => row[1]).join(" ") == doubted
   expect statuses() == [doubted, "UNREADABLE UNCHECKED UNCHECKED FORCED", doubted, doubted]
   expect rows_of("Cy", 3) == ["FORCED,120,480,a later wrap may be on {name} (unreadable)"]
+}
+
+test "a subfolder, or a link that leads out, is told so and isn't blamed for its name" {
+  _ = run_plain_week()
+  for name in ["old", "2027-03-02 photos"] { io.make_folders("sheets/{name}") }
+  Fs.write_file("elsewhere.pdf", "")
+  file_details.make_symlink("../elsewhere.pdf", "sheets/2027-03-02.pdf")
+  expect run().unreadable.map(found => "{found.name}: {found.reason}") == [
+    "2027-03-02 photos: it's a folder",
+    "2027-03-02.pdf: it's a link that leads out of the folder, or can't be followed",
+    "old: it's a folder",
+  ]
+
+  rows = [1, 2, 3, 4, 5].flat_map(day => report(day))
+  expect rows.count(row => row[1] == "UNCHECKED") == 14
+  expect report(3)[3][..3].join(",") == "Cy,FORCED,120"
 }
 
 const without_second_day: List<Text> = [
