@@ -154,6 +154,47 @@ test "a link is passed over only if it's known not to lead to a folder" {
   expect unreadable_names() == ["to a folder", "to the outside"]
 }
 
+const link_reason = "it's a link that leads out of the folder, or can't be followed"
+
+table Obstacle           | reason: Str {
+  subfolder              | "it's a folder"
+  link_to_subfolder      | "it's a folder"
+  link_to_outside_file   | link_reason
+  link_to_outside_folder | link_reason
+  link_to_itself         | link_reason
+}
+
+fn Obstacle.put_at(self, name: Str) {
+  Fs.write_file("elsewhere/sheet.csv", good_sheet)
+  io.make_folders("sheets/.empty")
+  match self {
+    :subfolder => io.make_folders("sheets/{name}")
+    :link_to_subfolder => file_details.make_symlink(".empty", "sheets/{name}")
+    :link_to_outside_file => file_details.make_symlink("../elsewhere/sheet.csv", "sheets/{name}")
+    :link_to_outside_folder => file_details.make_symlink("../elsewhere", "sheets/{name}")
+    :link_to_itself => file_details.make_symlink("./{name}", "sheets/{name}")
+  }
+}
+
+test "a folder or a link gets the same reason whatever its name, since renaming it wouldn't help" {
+  Fs.write_file("sheets/2027-03-01.csv", good_sheet)
+  name = each("old", "2027-03-01", "2027-03-01 B", ".2027-03-02") + each("", ".pdf", ".CSV")
+  obstacle = each(Obstacle.all)
+  obstacle.put_at(name)
+  expect read_folder("sheets").unreadable.map(found => (found.name, found.reason))
+    == [(name, Text(obstacle.reason))]
+}
+
+test "a link to a file in the folder is judged as that file would be" {
+  Fs.write_file("sheets/notes.txt", "")
+  for name in ["2027-03-01.csv", "2027-03-02.pdf"] {
+    file_details.make_symlink("notes.txt", "sheets/{name}")
+  }
+
+  expect read_folder("sheets").unreadable.map(found => found.reason)
+    == ["there is no person column", "no .csv file has its name, so export it or move it"]
+}
+
 test "a subfolder that can't be looked at isn't taken for a file" {
   Fs.write_file("sheets/old/2027-03-01.csv", good_sheet)
   Fs.denied.push("sheets/old")
