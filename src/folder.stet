@@ -113,15 +113,39 @@ fn may_be_sheet(name: Str, originals: Originals) -> Bool {
   true
 }
 
+// A link that stays inside the folder counts as what it leads to.
+type Kind = file | subfolder | bad_link | unknown
+
 // This lists it, since `stat` wouldn't follow a link to a folder. A file such as a lock may have
 // gone since its name was listed.
-fn may_be_subfolder(folder: grants.Readable, name: Str) -> Bool fails io.Error {
+fn kind_of(folder: grants.Readable, name: Str) -> Kind fails io.Error {
   _ = folder.list_names(name) catch error {
     if error.reason is :canceled { fail error }
-    return error.reason is not :not_folder | :missing
+    return if error.reason is :not_folder | :missing { :file } else { unlisted_kind(folder, name) }
   }
 
-  true
+  :subfolder
+}
+
+fn unlisted_kind(folder: grants.Readable, name: Str) -> Kind fails io.Error {
+  stat = folder.stat(name) catch error {
+    if error.reason is :canceled { fail error }
+    return :unknown
+  }
+
+  match stat?.kind {
+    some(:folder) => :subfolder
+    some(:link) => :bad_link
+    else => :unknown
+  }
+}
+
+// Why something that isn't known to be a file is refused, whatever its name.
+table refusal(kind: Kind, is_named_as_sheet: Bool) -> Str? {
+  :subfolder | _     => "it's a folder"
+  :bad_link  | _     => "it's a link that leads out of the folder, or can't be followed"
+  :unknown   | false => "it can't be told from a folder or a link"
+  _          | _     => none
 }
 
 // Fails only if the folder can't be listed, or the task is canceled.
@@ -209,8 +233,13 @@ pub fn read_all(folder: grants.Readable, production: Production) -> Contents fai
     }
 
     if is_clutter(name) { continue }
-    if not may_be_sheet(name, originals) and not may_be_subfolder(folder, name) { continue }
-    found = read_sheet(folder, name, production) catch BadSheet { reason } {
+    kind = kind_of(folder, name)
+    is_named_as_sheet = may_be_sheet(name, originals)
+    if kind is :file and not is_named_as_sheet { continue }
+    found = {
+      if refusal(kind, is_named_as_sheet) is some(why) { fail BadSheet { reason: why } }
+      read_sheet(folder, name, production)
+    } catch BadSheet { reason } {
       contents.unreadable.push(UnreadableSheet { name, date: date_of(name), reason })
       continue
     }

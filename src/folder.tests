@@ -34,14 +34,13 @@ test "every file that may be a sheet is either read, or named with the reason" {
 
   contents = read_folder("sheets")
   expect contents.sheets.map(found => found.name) == ["2027-03-01 B.CSV"]
-  undated = "its name doesn't begin with a date such as 2027-03-01"
   expect contents.unreadable.map(found => (found.name, found.date, found.reason)) == [
     ("2027-03-02.pdf", date("2027-03-02"), "no .csv file has its name, so export it or move it"),
     ("2027-03-03.csv", date("2027-03-03"), "a quote isn't closed, on line 2"),
     ("2027-03-04.csv", date("2027-03-04"), "it isn't UTF-8 text"),
     ("2027-03-05.csv", date("2027-03-05"), "it's a folder"),
-    ("monday.csv", none, undated),
-    ("week 2", none, undated),
+    ("monday.csv", none, "its name doesn't begin with a date such as 2027-03-01"),
+    ("week 2", none, "it's a folder"),
   ]
 }
 
@@ -161,18 +160,19 @@ table Obstacle           | reason: Str {
   link_to_subfolder      | "it's a folder"
   link_to_outside_file   | link_reason
   link_to_outside_folder | link_reason
-  link_to_itself         | link_reason
+  link_to_loop           | link_reason
 }
 
 fn Obstacle.put_at(self, name: Str) {
   Fs.write_file("elsewhere/sheet.csv", good_sheet)
   io.make_folders("sheets/.empty")
+  file_details.make_symlink(".loop", "sheets/.loop")
   match self {
     :subfolder => io.make_folders("sheets/{name}")
     :link_to_subfolder => file_details.make_symlink(".empty", "sheets/{name}")
     :link_to_outside_file => file_details.make_symlink("../elsewhere/sheet.csv", "sheets/{name}")
     :link_to_outside_folder => file_details.make_symlink("../elsewhere", "sheets/{name}")
-    :link_to_itself => file_details.make_symlink("./{name}", "sheets/{name}")
+    :link_to_loop => file_details.make_symlink(".loop", "sheets/{name}")
   }
 }
 
@@ -199,7 +199,28 @@ test "a subfolder that can't be looked at isn't taken for a file" {
   Fs.write_file("sheets/old/2027-03-01.csv", good_sheet)
   Fs.denied.push("sheets/old")
   expect io.list_names("sheets/old") fails io.Error { reason: :denied, .. }
-  expect unreadable_names() == ["old"]
+  expect read_folder("sheets").unreadable.map(found => (found.name, found.reason))
+    == [("old", "it can't be told from a folder or a link")]
+}
+
+test "a subfolder that can't be listed is still called one" {
+  io.make_folders("sheets/2027-03-01")
+  file_details.chmod("sheets/2027-03-01", 0)
+  expect io.list_names("sheets/2027-03-01") fails io.Error { reason: :denied, .. }
+  expect read_folder("sheets").unreadable.map(found => found.reason) == ["it's a folder"]
+}
+
+test "a file that can't be looked at isn't said to be a folder, or to have the wrong name" {
+  Fs.write_file("sheets/2027-03-01.csv", good_sheet)
+  (name, reason) = each(
+    ("2027-03-01.pdf", "it can't be told from a folder or a link"),
+    ("2027-03-02.pdf", "no .csv file has its name, so export it or move it"),
+    ("2027-03-02.csv", "access is denied"),
+  )
+
+  Fs.write_file("sheets/{name}", good_sheet)
+  Fs.denied.push("sheets/{name}")
+  expect read_folder("sheets").unreadable.map(found => found.reason) == [Text(reason)]
 }
 
 test "a missing folder isn't taken for an empty one" {
@@ -220,6 +241,6 @@ test "a look that's canceled isn't blamed on the file" {
   Fs.write_file("sheets/Thumbs.db", "")
   expect tasks.limit_waits(
     0s,
-    () => may_be_subfolder(grants.readable("sheets"), "Thumbs.db"),
+    () => kind_of(grants.readable("sheets"), "Thumbs.db"),
   ) fails io.Error { reason: :canceled, .. }
 }
