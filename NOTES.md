@@ -24,7 +24,7 @@ None.
 - Someone whose required turnaround is 0 is never flagged, even if they're called before they're back.
 - Every good or open line is a call, so a short gap in a split day is forced. A working day belongs on one line.
 - A name with no dot is compared whole, so `2027-03-02` is a copy of `2027-03-02.csv`.
-- A `.csv` file needn't be readable to have copies, and iCloud's stand-in for one has them too.
+- A `.csv` file needn't be readable to have copies, and iCloud's stand-in for one has them too. A subfolder has none, whatever its name.
 - A sheet is unreadable only for a fault in its name, its header or the file itself. Text that isn't valid CSV, such as a stray or unclosed quote, is a fault in the file.
 - An off line has a name, a call of OFF, N/C or HOLD in any case, a blank wrap and as many cells as the header. It isn't a call, gets no row and puts nobody in doubt, whatever its location and whether or not the lookup knows the name.
 - A CR or an LF in any line's name, or in an off line's location, makes a bad line, even if the line is otherwise blank. Its reason says that a cell holds a line break, whatever else is wrong with it.

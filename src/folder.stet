@@ -92,10 +92,15 @@ fn is_csv(name: Str) -> Bool {
 // The plain names of each date's CSV files.
 type Originals = Set<(time.Date, Text)>
 
-fn originals_in(names: [Text]) -> Originals {
-  Set.of(names.filter_map(name => {
-    if is_csv(name) { (try date_of(name), plain_name(name)) } else { none }
-  }))
+fn originals_in(folder: grants.Readable, names: [Text]) -> Originals fails io.Error {
+  var originals = Originals()
+  for name in names {
+    if is_csv(name) and date_of(name) is some(date) and kind_of(folder, name) is not :subfolder {
+      originals.add((date, plain_name(name)))
+    }
+  }
+
+  originals
 }
 
 // A dated file that isn't a copy may be a sheet that was never exported, such as a second unit's.
@@ -210,7 +215,7 @@ pub fn read_all(folder: grants.Readable, production: Production) -> Contents fai
 
   var contents = Contents {}
   names = folder.list_names(".")
-  originals = originals_in(names)
+  originals = originals_in(folder, names)
   for at, name in names {
     invariant every done in names[..at] {
       is_clutter(done)

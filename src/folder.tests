@@ -185,6 +185,14 @@ test "a folder or a link gets the same reason whatever its name, since renaming 
     == [(name, Text(obstacle.reason))]
 }
 
+test "a workbook isn't a copy of a subfolder that's named like its sheet" {
+  for path in ["2027-03-01.csv/inside", "2027-03-01.xlsx"] {
+    Fs.write_file("sheets/{path}", good_sheet)
+  }
+
+  expect unreadable_names() == ["2027-03-01.csv", "2027-03-01.xlsx"]
+}
+
 test "a link to a file in the folder is judged as that file would be" {
   Fs.write_file("sheets/notes.txt", "")
   for name in ["2027-03-01.csv", "2027-03-02.pdf"] {
