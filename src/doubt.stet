@@ -29,12 +29,23 @@ pub fn gaps_left_by(
 ) -> Gaps {
   claim result.are_left_by(unreadable, bad_lines, production)
 
-  var anybodys = unreadable.map(missing => Gap {
-    cause: Cause { sheet: missing.name },
-    reach: missing.date.map(date => reach_of(date, production)),
-  })
+  var anybodys = List<Gap>(), reaches = Map<time.Date, Reach>()
+  for at, missing in unreadable {
+    invariant every date, reach in reaches { is_reach_of(reach, date, production) }
+    invariant every done in unreadable[..at] { covers(anybodys, done.date, production) }
+    invariant every gap in anybodys {
+      every key: Text { is_gap_for(gap.cause, key, unreadable, bad_lines) }
+    }
 
-  var by_person_key = Map<Text, List<Gap>>(), reaches = Map<time.Date, Reach>()
+    reach: Reach? = match missing.date {
+      some(date) => reaches.get_or_insert_by(date, () => reach_of(date, production))
+      none => none
+    }
+
+    add_gap(edit anybodys, Gap { cause: Cause { sheet: missing.name }, reach })
+  }
+
+  var by_person_key = Map<Text, List<Gap>>()
   for at, bad in bad_lines {
     invariant every date, reach in reaches { is_reach_of(reach, date, production) }
     invariant every missing in unreadable { covers(anybodys, missing.date, production) }

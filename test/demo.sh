@@ -39,3 +39,11 @@ test "$(grep -c ',written,500,' "$work/year-reports/summary.csv")" = 365
 test "$(grep -c 'Ann Lee: 45 minutes short' "$work/printed")" = 362
 grep -q '^Ann Lee,FORCED,105,615,' "$work/year-reports/turnaround-2027-03-14.csv"
 grep -q '^Ann Lee,ok,,735,' "$work/year-reports/turnaround-2027-11-07.csv"
+
+# Each of a day's 100 photos is an unreadable sheet, and they mustn't slow the search for doubt.
+for sheet in "$work"/year/*.csv; do
+  for photo in $(seq 100); do : > "${sheet%.csv} photo $photo.jpg"; done
+done
+timeout 10 "$work/demo" "$work/year" "$work/year-reports" > "$work/printed"
+test "$(grep -c ',UNREADABLE,.*no .csv file has its name' "$work/year-reports/summary.csv")" = 36500
+test "$(grep -c ',INCOMPLETE,500,' "$work/year-reports/summary.csv")" = 365
