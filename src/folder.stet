@@ -39,19 +39,24 @@ spec fn is_csv_name(name: Str) -> Bool {
     or (name.starts_with(".") and name.lower_ascii().ends_with(".csv.icloud"))
 }
 
-// True if `original` is a CSV file's name, and `name` is the same up to its last dot, or is all of
-// it with more after it.
-spec fn is_copy_of(name: Str, original: Str) -> Bool {
-  (plain, whole) = (plain_name(name), plain_name(original))
-  is_csv_name(original)
-    and date_of(original) == date_of(name)
-    and (whole == plain.cut_last('.').0 + ".csv" or plain.starts_with(whole))
+// True if `plain` is the same as a CSV file's name up to its last dot, or begins with all of it.
+spec fn is_named_after(plain: Str, original: Str) -> Bool {
+  original == plain.cut_last('.').0 + ".csv" or plain.starts_with(original)
 }
 
-// True if it isn't a CSV file's name, and either has no date or is a copy's.
-spec fn is_other_name(name: Str, names: [Text]) -> Bool {
-  not is_csv_name(name)
-    and (date_of(name) is none or any original in names { is_copy_of(name, original) })
+spec fn is_copy_of(name: Str, original: Str) -> Bool {
+  is_csv_name(original)
+    and date_of(name) is some(date)
+    and date_of(original) == date
+    and is_named_after(plain_name(name), plain_name(original))
+}
+
+// True if it's a CSV file's name, or has a date and is a copy of nothing that's surely a file.
+spec fn is_sheet_name(name: Str, folder: grants.Readable, names: [Text]) -> Bool {
+  is_csv_name(name)
+    or (date_of(name) is not none and every original in names {
+      if is_copy_of(name, original) { could_be_folder(folder, original) }
+    })
 }
 
 spec fn was_no_folder(folder: grants.Readable, name: Str) -> Bool {
@@ -93,6 +98,22 @@ fn is_csv(name: Str) -> Bool {
 type Originals = Set<(time.Date, Text)>
 
 fn originals_in(folder: grants.Readable, names: [Text]) -> Originals fails io.Error {
+  claim if succeeds {
+    every (date, plain) in result {
+      any name in names {
+        is_csv_name(name) and date_of(name) == date and plain_name(name) == plain
+      }
+    }
+  }
+
+  claim if succeeds {
+    every name in names {
+      if is_csv_name(name) and date_of(name) is some(date) {
+        result.has((date, plain_name(name))) or could_be_folder(folder, name)
+      }
+    }
+  }
+
   var originals = Originals()
   for name in names {
     if is_csv(name) and date_of(name) is some(date) and kind_of(folder, name) is not :subfolder {
@@ -106,16 +127,29 @@ fn originals_in(folder: grants.Readable, names: [Text]) -> Originals fails io.Er
 // A dated file that isn't a copy may be a sheet that was never exported, such as a second unit's.
 // If it were passed over, its people would be taken to have had the day off.
 fn may_be_sheet(name: Str, originals: Originals) -> Bool {
-  if is_csv(name) { return true }
-  date = date_of(name) else return false
-  plain = plain_name(name)
-  if originals.has((date, plain.cut_last('.').0 + ".csv")) { return false }
-  for end in 0..=plain.size {
-    start = plain.first_bytes(end)
-    if start.ends_with(".csv") and originals.has((date, start)) { return false }
+  is_csv(name) or (date_of(name) is some(date) and not is_copy(date, plain_name(name), originals))
+}
+
+fn is_copy(date: time.Date, plain: Str, originals: Originals) -> Bool {
+  claim result
+    == any (day, original) in originals { day == date and is_named_after(plain, original) }
+
+  if originals.has((date, plain.cut_last('.').0 + ".csv")) { return true }
+  for end in 0..plain.size + 1 {
+    invariant every (day, original) in originals {
+      if day == date and plain.starts_with(original) { original.size >= end }
+    }
+
+    prove every (_, original) in originals {
+      if plain.starts_with(original) and original.size == end { plain.first_bytes(end) == original }
+    } by {
+      utf8_match(plain, original, 0)
+    }
+
+    if originals.has((date, plain.first_bytes(end))) { return true }
   }
 
-  true
+  false
 }
 
 // A link that stays inside the folder counts as what it leads to.
@@ -124,6 +158,10 @@ type Kind = file | subfolder | bad_link | unknown
 // This lists it, since `stat` wouldn't follow a link to a folder. A file such as a lock may have
 // gone since its name was listed.
 fn kind_of(folder: grants.Readable, name: Str) -> Kind fails io.Error {
+  claim if succeeds {
+    if result is :file { was_no_folder(folder, name) } else { could_be_folder(folder, name) }
+  }
+
   _ = folder.list_names(name) catch error {
     if error.reason is :canceled { fail error }
     return if error.reason is :not_folder | :missing { :file } else { unlisted_kind(folder, name) }
@@ -133,6 +171,8 @@ fn kind_of(folder: grants.Readable, name: Str) -> Kind fails io.Error {
 }
 
 fn unlisted_kind(folder: grants.Readable, name: Str) -> Kind fails io.Error {
+  claim if succeeds { result is not :file }
+
   stat = folder.stat(name) catch error {
     if error.reason is :canceled { fail error }
     return :unknown
@@ -199,7 +239,7 @@ pub fn read_all(folder: grants.Readable, production: Production) -> Contents fai
   claim if succeeds {
     any grants.Readable.list_names(source, path) returned names {
       identical(source, folder) and path == "." and every found in result.unreadable {
-        not is_other_name(found.name, names) or could_be_folder(folder, found.name)
+        is_sheet_name(found.name, folder, names) or could_be_folder(folder, found.name)
       }
     }
   }
@@ -220,12 +260,14 @@ pub fn read_all(folder: grants.Readable, production: Production) -> Contents fai
     invariant every done in names[..at] {
       is_clutter(done)
         or accounts_for(contents, done)
-        or (is_other_name(done, names) and was_no_folder(folder, done))
+        or (not is_csv_name(done)
+          and was_no_folder(folder, done)
+          and (date_of(done) is none or any original in names { is_copy_of(done, original) }))
     }
 
     invariant every found in contents.unreadable {
       found.date == date_of(found.name)
-        and (not is_other_name(found.name, names) or could_be_folder(folder, found.name))
+        and (is_sheet_name(found.name, folder, names) or could_be_folder(folder, found.name))
     }
 
     invariant every other: Text {

@@ -95,8 +95,11 @@ spec fn is_off_line(line: [List<u8>], headings: [List<u8>]) -> Bool {
 spec fn is_skipped(line: [List<u8>], headings: [List<u8>]) -> Bool {
   opaque
   not is_broken(line, headings, "person")
-    and (not is_filled(line)
-      or (is_off_line(line, headings) and not is_broken(line, headings, "location")))
+    and if is_off_line(line, headings) {
+      not is_broken(line, headings, "location")
+    } else {
+      not is_filled(line)
+    }
 }
 
 spec fn is_broken(line: [List<u8>], headings: [List<u8>], column: Str) -> Bool {
