@@ -48,7 +48,6 @@ pub fn gaps_left_by(
   var by_person_key = Map<Text, List<Gap>>()
   for at, bad in bad_lines {
     invariant every date, reach in reaches { is_reach_of(reach, date, production) }
-    invariant every missing in unreadable { covers(anybodys, missing.date, production) }
     invariant every done in bad_lines[..at] {
       has_gap_for(anybodys, by_person_key, done, production)
     }

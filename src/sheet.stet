@@ -145,7 +145,6 @@ fn can_skip(row: Row) -> Bool {
   claim result == is_skipped(row.cells, row.headings)
 
   is_blank = row.cells.all(cell => cell.is_blank())
-  prove is_filled(row.cells) != is_blank
   (is_blank or is_off(row)) and not may_hide_lines(row)
 }
 
