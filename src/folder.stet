@@ -97,26 +97,24 @@ fn is_csv(name: Str) -> Bool {
 // The plain names of each date's CSV files.
 type Originals = Set<(time.Date, Text)>
 
-fn originals_in(folder: grants.Readable, names: [Text]) -> Originals fails io.Error {
-  claim if succeeds {
-    every (date, plain) in result {
-      any name in names {
-        is_csv_name(name) and date_of(name) == date and plain_name(name) == plain
-      }
+// `kinds` has the kind of each name.
+fn originals_in(names: [Text], kinds: [Kind]) -> Originals {
+  require kinds.size == names.size
+  claim every (date, plain) in result {
+    any name in names {
+      is_csv_name(name) and date_of(name) == date and plain_name(name) == plain
     }
   }
 
-  claim if succeeds {
-    every name in names {
-      if is_csv_name(name) and date_of(name) is some(date) {
-        result.has((date, plain_name(name))) or could_be_folder(folder, name)
-      }
+  claim every at, name in names {
+    if is_csv_name(name) and date_of(name) is some(date) {
+      result.has((date, plain_name(name))) or kinds[at] is :subfolder
     }
   }
 
   var originals = Originals()
-  for name in names {
-    if is_csv(name) and date_of(name) is some(date) and kind_of(folder, name) is not :subfolder {
+  for at, name in names {
+    if is_csv(name) and date_of(name) is some(date) and kinds[at] is not :subfolder {
       originals.add((date, plain_name(name)))
     }
   }
@@ -135,6 +133,8 @@ fn is_copy(date: time.Date, plain: Str, originals: Originals) -> Bool {
     == any (day, original) in originals { day == date and is_named_after(plain, original) }
 
   if originals.has((date, plain.cut_last('.').0 + ".csv")) { return true }
+
+  // Looking up each start of the name stays fast however many sheets a date has.
   for end in 0..plain.size + 1 {
     invariant every (day, original) in originals {
       if day == date and plain.starts_with(original) { original.size >= end }
@@ -255,7 +255,23 @@ pub fn read_all(folder: grants.Readable, production: Production) -> Contents fai
 
   var contents = Contents {}
   names = folder.list_names(".")
-  originals = originals_in(folder, names)
+  kinds = names.map(name => if is_clutter(name) { Kind.unknown } else { kind_of(folder, name) })
+  originals = originals_in(names, kinds)
+  prove every at, name in names {
+    is_clutter(name)
+      or if kinds[at] is :file {
+        was_no_folder(folder, name)
+      } else {
+        could_be_folder(folder, name)
+      }
+  }
+
+  prove every name in names {
+    if is_csv_name(name) and date_of(name) is some(date) {
+      originals.has((date, plain_name(name))) or could_be_folder(folder, name)
+    }
+  }
+
   for at, name in names {
     invariant every done in names[..at] {
       is_clutter(done)
@@ -280,7 +296,7 @@ pub fn read_all(folder: grants.Readable, production: Production) -> Contents fai
     }
 
     if is_clutter(name) { continue }
-    kind = kind_of(folder, name)
+    kind = kinds[at]
     is_named_as_sheet = may_be_sheet(name, originals)
     if kind is :file and not is_named_as_sheet { continue }
     found = {
