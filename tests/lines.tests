@@ -5,8 +5,8 @@ import grants
 import system { FakeDisk }
 import /src/samples { date, los_angeles }
 import ./week {
-  ann, bo, cy, report, required_turnaround, rows_of, run, run_week, run_with, saved_table,
-  set_sheet, statuses, summary,
+  ann, bo, cy, late_cy, report, required_turnaround, rows_of, run, run_at_base, run_week, run_with,
+  saved_table, set_sheet, set_week, statuses, summary,
 }
 
 with Fs, Disk, FileInfo, FileControl = FakeDisk.new()
@@ -99,6 +99,21 @@ test "a bad line that could be anybody's puts everyone in doubt" {
   expect found.bad_lines.map(bad => bad.person) == [none]
   expect report(2)[0][0] == "" and report(2)[0][10].starts_with("line 5: ")
   expect rows_of("Cy", 3) == ["FORCED,120,480,a later wrap may be on line 5 of 2027-03-02.csv"]
+  expect statuses() == [
+    "BAD LINE UNCHECKED UNCHECKED UNCHECKED",
+    "UNCHECKED UNCHECKED FORCED",
+    "UNCHECKED UNCHECKED UNCHECKED",
+    "ok ok ok",
+  ]
+}
+
+test "the second header of two sheets that were pasted together is a bad line that's anybody's" {
+  set_week([ann, bo, "person,call,wrap,location", late_cy])
+  expect run_at_base().bad_lines.size == 1
+  expect report(2)[0].join(",")
+    == ",BAD LINE,,,,,,,,2027-03-02.csv,"
+      + "line 4: the call is call, and not a time such as 19:30 or 7:30 PM"
+  expect rows_of("Cy", 3) == ["FORCED,120,480,a later wrap may be on line 4 of 2027-03-02.csv"]
   expect statuses() == [
     "BAD LINE UNCHECKED UNCHECKED UNCHECKED",
     "UNCHECKED UNCHECKED FORCED",
@@ -256,6 +271,38 @@ test "a call after an open line isn't a first call, and an unknown name's doubts
   _ = run()
   expect rows_of("Ann", 9) + rows_of("Bo", 9)
     == ["first call,,,", "UNCHECKED,,,a later wrap may be on line 2 of 2027-03-01.csv"]
+}
+
+const with_open_and_bad_lines: List<Text> = [
+  ann,
+  "Bo,7:00,,Stage 4",
+  "Bo,13:00,TBD,Stage 4",
+  late_cy,
+]
+
+fn rows_of_ann_and_cy() -> List<List<Text>> {
+  [1, 2, 3, 4, 5].flat_map(day => report(day)).filter(row => row[0] is "Ann" | "Cy")
+}
+
+test "a note names a person's bad line rather than their open one" {
+  set_week()
+  _ = run_at_base()
+  plain = rows_of_ann_and_cy()
+
+  set_week(with_open_and_bad_lines)
+  _ = run_at_base()
+  note = "a later wrap may be on line 4 of 2027-03-02.csv"
+  expect rows_of("Bo", 2)[1..] + rows_of("Bo", 3) + rows_of("Bo", 4)
+    == ["UNCHECKED,,720,no wrap yet; {note}", "UNCHECKED,,2160,{note}", "UNCHECKED,,720,{note}"]
+  expect rows_of_ann_and_cy() == plain
+}
+
+test "a note names a bad line that could be anybody's rather than the person's own" {
+  set_week(with_open_and_bad_lines + ["CAMERA,,,"])
+  _ = run_at_base()
+  calls = [2, 3, 4].flat_map(day => report(day)).filter(row => row[1] != "BAD LINE")
+  expect calls.size == 9
+  expect calls.all(row => row[10].ends_with("a later wrap may be on line 6 of 2027-03-02.csv"))
 }
 
 // README.md gives the next two as limits.

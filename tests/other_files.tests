@@ -3,20 +3,18 @@
 import file_details
 import io
 import system { FakeDisk }
-import ./week { ann, bo, report, rows_of, run, run_week, set_sheet, statuses, summary }
+import ./week {
+  ann, bo, files_in, report, rows_of, run, run_at_base, run_week, set_sheet, statuses, summary,
+}
 
 with Fs, Disk, FileInfo, FileControl = FakeDisk.new()
-
-fn saved_files() -> List<(Text, List<u8>)> {
-  io.list_names("reports").map(name => (name, io.read("reports/{name}")))
-}
 
 // Returns the reports of a week whose only forced call is Cy's on the 3rd.
 fn run_plain_week() -> List<(Text, List<u8>)> {
   _ = run_week([ann, bo, "Cy,7:00,23:00,Stage 4"])
   expect report(1).map(row => row[1]) == ["first call", "first call", "first call"]
   expect statuses() == ["ok ok ok", "ok ok FORCED", "ok ok ok", "ok ok ok"]
-  plain = saved_files()
+  plain = files_in("reports")
   io.remove_tree("reports")
   plain
 }
@@ -31,7 +29,7 @@ test "the files that Windows and people leave in the folder change no report" {
   for name in ["Thumbs.db", "desktop.ini", "notes.txt"] { add_file(name) }
   Fs.write_file("sheets/README", "")
   expect unreadable_names() == []
-  expect saved_files() == plain
+  expect files_in("reports") == plain
 }
 
 test "nor do a PDF and a workbook beside each sheet, or a workbook's lock" {
@@ -43,7 +41,7 @@ test "nor do a PDF and a workbook beside each sheet, or a workbook's lock" {
 
   add_file("~$2027-03-02.xlsx")
   expect unreadable_names() == []
-  expect saved_files() == plain
+  expect files_in("reports") == plain
   expect summary().size == 5 and summary().all(row => row.contains(",written,"))
 }
 
@@ -136,7 +134,7 @@ test "a sheet's copies change no report, but a map that's named for its day does
   }
 
   expect unreadable_names() == []
-  expect saved_files() == plain
+  expect files_in("reports") == plain
 
   add_file("2027-03-02 map.pdf")
   expect unreadable_names() == ["2027-03-02 map.pdf"]
@@ -168,8 +166,35 @@ test "sheets that are moved out count as days off, and the summary says so" {
 
   expect statuses()[1..] == ["first call first call first call", "ok ok ok", "ok ok ok"]
   left_over: List<Text> = ["turnaround-2027-03-01.csv", "turnaround-2027-03-02.csv"]
-  expect saved_files().filter(file => left_over.has(file.0)) == before[1..3]
+  expect files_in("reports").filter(file => left_over.has(file.0)) == before[1..3]
   expect summary()[3..] == left_over.map(
     name => "{name},LEFT OVER,,,,,that day has no sheet now, so it counts as a day off"
   )
+}
+
+test "a folder with no sheets gets only a summary, with just its header" {
+  io.make_folders("sheets")
+  if each(false, true) { add_file("Thumbs.db") }
+  found = run_at_base()
+  expect found.days == [] and found.unreadable == [] and found.bad_lines == []
+  expect io.list_names("reports") == ["summary.csv"]
+  expect io.read_text("reports/summary.csv")
+    == "\u{feff}file,status,calls,forced,unchecked,repeats,note\r\n"
+}
+
+test "reports that are saved among the sheets change none, but are unreadable sheets next time" {
+  plain = run_plain_week()
+  sheets = files_in("sheets")
+  _ = run_at_base(reports: "sheets")
+  expect files_in("sheets") == sheets + plain
+
+  found = run_at_base(reports: "sheets")
+  reason = "its name doesn't begin with a date such as 2027-03-01"
+  expect found.unreadable.map(sheet => (sheet.name, sheet.reason))
+    == plain.map(file => (file.0, Text(reason)))
+  verdicts = found.days.flat_map(day => day.turnarounds.map(call => call.verdict()))
+  expect verdicts.size == 15 and verdicts.count(verdict => verdict is :unchecked) == 14
+  expect found.days[2].turnarounds.map(call => (call.shift.person, call.verdict()))[2]
+    == ("Cy", :forced(120))
+  expect files_in("sheets")[..5] == sheets
 }

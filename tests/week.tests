@@ -10,33 +10,49 @@ pub const ann = "Ann,7:00,19:00,Stage 4"
 pub const bo = "Bo,7:00,19:00,Stage 4"
 pub const cy = "Cy,7:00,19:00,Stage 4"
 
+// On 2 March, this makes Cy's next call forced by 120.
+pub const late_cy = "Cy,7:00,23:00,Stage 4"
+
 // Writes the sheet for a day in March.
 pub fn set_sheet(day: Int, lines: [Text]) {
   io.make_folders("sheets")
   io.save("sheets/2027-03-0{day}.csv", "person,call,wrap,location\n{lines.join("\n")}\n")
 }
 
-// Runs a week in which everyone works from 7:00 to 19:00, except on 2 March.
-pub fn run_week(second_day: [Text]) -> Ledger {
+// Writes a week in which everyone works from 7:00 to 19:00, except on 2 March.
+pub fn set_week(second_day: [Text] = [ann, bo, late_cy]) {
   for day in 1..=5 { set_sheet(day, [ann, bo, cy]) }
   set_sheet(2, second_day)
+}
+
+pub fn run_week(second_day: [Text]) -> Ledger {
+  set_week(second_day)
   run()
 }
 
 pub table required_turnaround(person: Str) -> Minutes? {
-  "Ann"        => 720
-  "Bo" or "Cy" => 600
-  else         => none
+  "Ann"                   => 720
+  "Bo" or "Cy" or "Cyrus" => 600
+  else                    => none
 }
 
 pub fn run() -> Ledger {
   run_with([("Stage 4", 0), ("Ranch", 45)], required_turnaround)
 }
 
-pub fn run_with(locations: [(Text, Minutes)], lookup: readonly fn(Str) -> Minutes?) -> Ledger {
+// Runs with no location but the base.
+pub fn run_at_base(reports: Path = "reports") -> Ledger {
+  run_with([("Stage 4", 0)], required_turnaround, reports)
+}
+
+pub fn run_with(
+  locations: [(Text, Minutes)],
+  lookup: readonly fn(Str) -> Minutes?,
+  reports: Path = "reports",
+) -> Ledger {
   forcedcalls.write_reports(
     grants.readable("sheets"),
-    grants.writable("reports"),
+    grants.writable(reports),
     TravelTable(locations),
     los_angeles(),
     (person, _) => lookup(person),
@@ -59,4 +75,9 @@ pub fn rows_of(person: Str, day: Int) -> List<Text> {
 // The statuses in each day's report from 2 March on.
 pub fn statuses() -> List<Text> {
   [2, 3, 4, 5].map(day => report(day).map(row => row[1]).join(" "))
+}
+
+// The names and contents of a folder's files.
+pub fn files_in(folder: Path) -> List<(Text, List<u8>)> {
+  io.list_names(folder).map(name => (name, io.read("{folder}/{name}")))
 }
