@@ -241,7 +241,7 @@ test "a read that's canceled isn't blamed on the sheet" {
   production = Production { travel, clocks: los_angeles() }
   expect tasks.limit_waits(
     0s,
-    () => read_sheet(grants.readable("sheets"), "2027-03-01.csv", production),
+    () => read_sheet(grants.readable("sheets"), "2027-03-01.csv", date("2027-03-01"), production),
   ) fails io.Error { reason: :canceled, .. }
 }
 
