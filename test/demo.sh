@@ -1,5 +1,6 @@
 #!/bin/sh
-# Runs the built demo on real folders: its own sheets, and then a year of a crew of 500.
+# Runs the built demo on real folders: its own sheets, then a year of a crew of 500, and then that
+# year with 100 dated photos for each day, against a time limit.
 set -e
 work=$(mktemp -d)
 trap 'rm -rf "$work"' EXIT
