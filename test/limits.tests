@@ -2,15 +2,15 @@
 
 import io
 import system { FakeDisk }
-import ./week {
-  ann, bo, report, rows_of, run_at_base, saved_table, set_sheet, set_week, statuses, summary,
+import ./office {
+  add_sheet, ann, base_only, bo, report, rows_of, run, saved_table, set_sheet, set_week, summary,
 }
 
 with Fs, Disk, FileInfo, FileControl = FakeDisk.new()
 
 test "two spellings that the lookup knows are two people, which hides a forced call" {
   set_week([ann, bo, "Cyrus,7:00,23:00,Stage 4"])
-  _ = run_at_base()
+  _ = run(base_only)
   expect rows_of("Cyrus", 2) + rows_of("Cy", 3) == ["first call,,,", "ok,,2160,"]
   expect summary() == [1, 2, 3, 4, 5].map(day => "turnaround-2027-03-0{day}.csv,written,3,0,0,0,")
 }
@@ -18,11 +18,11 @@ test "two spellings that the lookup knows are two people, which hides a forced c
 test "a shift of over 24 hours is read a day short if its wrap is written by the clock" {
   set_week([ann, bo, "Cy,7:00 AM,8:00 AM,Stage 4"])
   set_sheet(3, [ann, bo, "Cy,2:00 PM,7:00 PM,Stage 4"])
-  _ = run_at_base()
+  _ = run(base_only)
   expect rows_of("Cy", 3) == ["ok,,1800,"]
 
   set_sheet(2, [ann, bo, "Cy,7:00,32:00,Stage 4"])
-  _ = run_at_base()
+  _ = run(base_only)
   expect rows_of("Cy", 3) == ["FORCED,240,360,"]
   expect report(3)[2][6] == "2027-03-03 08:00"
 }
@@ -30,7 +30,7 @@ test "a shift of over 24 hours is read a day short if its wrap is written by the
 test "a sheet with the wrong year in its name is taken at its word, which hides a forced call" {
   set_week()
   io.rename("sheets/2027-03-02.csv", "sheets/2026-03-02.csv")
-  _ = run_at_base()
+  _ = run(base_only)
   expect saved_table("turnaround-2026-03-02.csv").map(row => row[1])
     == ["first call", "first call", "first call"]
   expect summary()[0] == "turnaround-2026-03-02.csv,written,3,0,0,0,"
@@ -40,9 +40,8 @@ test "a sheet with the wrong year in its name is taken at its word, which hides 
 
 test "a revised sheet beside its original makes a moved call count twice" {
   set_week()
-  text = "person,call,wrap,location\n{ann}\nBo,7:30,19:00,Stage 4\n"
-  Fs.write_file("sheets/2027-03-04 revised.csv", text)
-  _ = run_at_base()
+  add_sheet("2027-03-04 revised.csv", [ann, "Bo,7:30,19:00,Stage 4"])
+  _ = run(base_only)
   expect report(4).map(row => "{row[..4].join(",")},{row[9]}") == [
     "Ann,ok,,720,2027-03-04 revised.csv",
     "Ann,REPEAT,,,2027-03-04.csv",

@@ -1,12 +1,11 @@
 // How off, bad and open lines are treated, in a week of sheets for a crew of three.
 
-import forcedcalls { TravelTable }
-import grants
+import forcedcalls
 import system { FakeDisk }
-import /src/samples { date, los_angeles }
-import ./week {
-  ann, bo, cy, late_cy, report, required_turnaround, rows_of, run, run_at_base, run_week, run_with,
-  saved_table, set_sheet, set_week, statuses, summary,
+import /src/samples { date }
+import ./office {
+  add_sheet, ann, base_only, bo, cy, late_cy, report, required_turnaround, rows_of, run, run_week,
+  run_with, saved_table, set_sheet, set_week, statuses, summary,
 }
 
 with Fs, Disk, FileInfo, FileControl = FakeDisk.new()
@@ -39,7 +38,7 @@ test "a bad line puts only its own person in doubt" {
 }
 
 test "one run names every bad line, and judges the good lines beside them" {
-  found = run_week(["Ann,7:00,19:00,Moon", "Bo,1:30,19:00,Stage 4", "Cy,7:00,23:00,Stage 4"])
+  found = run_week(["Ann,7:00,19:00,Moon", "Bo,1:30,19:00,Stage 4", late_cy])
   [first, second] = found.bad_lines else panic("there are two bad lines")
   expect first == forcedcalls.BadLine {
     sheet: "2027-03-02.csv",
@@ -59,18 +58,15 @@ test "one run names every bad line, and judges the good lines beside them" {
 }
 
 test "a bad line is its person's however it's spelled, if the lookup knows that on its date" {
-  _ = run_week([ann, " BO ,7:00,TBD,Stage 4", cy])
+  set_week([ann, " BO ,7:00,TBD,Stage 4", cy])
   known_on = each(2, 3)
-  _ = forcedcalls.write_reports(
-    grants.readable("sheets"),
-    grants.writable("reports"),
-    TravelTable([("Stage 4", 0)]),
-    los_angeles(),
+  _ = run_with(
     (person, when) => if person == "BO" and when.day == known_on {
       600
     } else {
       required_turnaround(person)
     },
+    base_only,
   )
 
   expect report(2)[0][0] == if known_on == 2 { "BO" } else { "" }
@@ -79,7 +75,7 @@ test "a bad line is its person's however it's spelled, if the lookup knows that 
 }
 
 test "a line break in a column that's ignored also makes a bad line anybody's" {
-  _ = run_week([])
+  set_week()
   text = "person,call,wrap,location,notes\nBo,7:00,TBD,Ranch,\"late\n{cy},\"\n"
   Fs.write_file("sheets/2027-03-02.csv", text)
   expect run().bad_lines.map(bad => bad.person) == [none]
@@ -95,7 +91,7 @@ test "a bad line that could be anybody's puts everyone in doubt" {
     "Beau,7:00,TBD,Stage 4",
   )
 
-  found = run_week([ann, bo, "Cy,7:00,23:00,Stage 4", line])
+  found = run_week([ann, bo, late_cy, line])
   expect found.bad_lines.map(bad => bad.person) == [none]
   expect report(2)[0][0] == "" and report(2)[0][10].starts_with("line 5: ")
   expect rows_of("Cy", 3) == ["FORCED,120,480,a later wrap may be on line 5 of 2027-03-02.csv"]
@@ -109,7 +105,7 @@ test "a bad line that could be anybody's puts everyone in doubt" {
 
 test "the second header of two sheets that were pasted together is a bad line that's anybody's" {
   set_week([ann, bo, "person,call,wrap,location", late_cy])
-  expect run_at_base().bad_lines.size == 1
+  expect run(base_only).bad_lines.size == 1
   expect report(2)[0].join(",")
     == ",BAD LINE,,,,,,,,2027-03-02.csv,"
       + "line 4: the call is call, and not a time such as 19:30 or 7:30 PM"
@@ -123,7 +119,7 @@ test "the second header of two sheets that were pasted together is a bad line th
 }
 
 test "ditto marks that begin on an off line can't hide the next line's wrap" {
-  _ = run_week([`Ann,OFF,,"`, `Bo,7:00,23:00,"`, "Cy,7:00,23:00,Stage 4"])
+  _ = run_week([`Ann,OFF,,"`, `Bo,7:00,23:00,"`, late_cy])
   expect report(2).map(row => row[0]) == ["", "Cy"]
   expect report(2)[0][10].starts_with("line 2: a cell holds a line break")
   expect rows_of("Cy", 3) == ["FORCED,120,480,a later wrap may be on line 2 of 2027-03-02.csv"]
@@ -137,14 +133,8 @@ test "ditto marks that begin on an off line can't hide the next line's wrap" {
 
 test "ditto marks in the person column can't hide the lines between them" {
   ditto = `",13:00,19:00,Stage 4`
-  _ = run_week([
-    "Ann,7:00,11:00,Stage 4",
-    ditto,
-    "Cy,7:00,23:00,Stage 4",
-    "Bo,7:00,11:00,Stage 4",
-    ditto,
-  ])
-  if each(false, true) { _ = run_with([("Stage 4", 0)], _ => 600) }
+  _ = run_week(["Ann,7:00,11:00,Stage 4", ditto, late_cy, "Bo,7:00,11:00,Stage 4", ditto])
+  if each(false, true) { _ = run_with((_, _) => 600, base_only) }
 
   expect report(2).map(row => row[0]) == ["", "Ann"]
   expect report(2)[0][10] == "line 3: a cell holds a line break, so look for a stray quote"
@@ -158,7 +148,7 @@ test "ditto marks in the person column can't hide the lines between them" {
 }
 
 test "a name that only ends with a line break makes a bad line that could be anybody's" {
-  _ = run_week([ann, "\"Bo\n\",7:00,19:00,Stage 4", "Cy,7:00,23:00,Stage 4"])
+  _ = run_week([ann, "\"Bo\n\",7:00,19:00,Stage 4", late_cy])
   expect report(2).map(row => row[0]) == ["", "Ann", "Cy"]
   expect rows_of("Cy", 3) == ["FORCED,120,480,a later wrap may be on line 3 of 2027-03-02.csv"]
   expect statuses() == [
@@ -170,8 +160,8 @@ test "a name that only ends with a line break makes a bad line that could be any
 }
 
 test "a call may have a note of two lines" {
-  _ = run_week([])
-  lines = "{ann},\n{bo},\"back\ntomorrow\"\nCy,7:00,23:00,Stage 4,\n"
+  set_week()
+  lines = "{ann},\n{bo},\"back\ntomorrow\"\n{late_cy},\n"
   Fs.write_file("sheets/2027-03-02.csv", "person,call,wrap,location,notes\n{lines}")
   _ = run()
   expect statuses() == ["ok ok ok", "ok ok FORCED", "ok ok ok", "ok ok ok"]
@@ -179,8 +169,8 @@ test "a call may have a note of two lines" {
 }
 
 test "an off line may have a note of two lines" {
-  _ = run_week([])
-  lines = "Ann,OFF,,,\"back\ntomorrow\"\n{bo},\nCy,7:00,23:00,Stage 4,\n"
+  set_week()
+  lines = "Ann,OFF,,,\"back\ntomorrow\"\n{bo},\n{late_cy},\n"
   Fs.write_file("sheets/2027-03-02.csv", "person,call,wrap,location,notes\n{lines}")
   expect run().bad_lines == []
   expect report(2).map(row => row[0]) == ["Bo", "Cy"]
@@ -188,7 +178,7 @@ test "an off line may have a note of two lines" {
 }
 
 test "a fault in the header or the file still loses the whole sheet" {
-  _ = run_week([])
+  set_week()
   Fs.write_file(
     "sheets/2027-03-02.csv",
     each(
@@ -203,8 +193,7 @@ test "a fault in the header or the file still loses the whole sheet" {
 }
 
 test "bad lines follow the unreadable sheets, by sheet and line, and a note names a sheet first" {
-  bad_lines = "person,call,wrap,location\n,,,Ranch\n,,,Ranch\n"
-  for name in ["02 B", "02 A", "01 A"] { Fs.write_file("sheets/2027-03-{name}.csv", bad_lines) }
+  for name in ["02 B", "02 A", "01 A"] { add_sheet("2027-03-{name}.csv", [",,,Ranch", ",,,Ranch"]) }
   Fs.write_file("sheets/2027-03-02 C.csv", "")
   _ = run_week([ann])
 
@@ -239,7 +228,7 @@ test "an open line puts only its own person's later calls in doubt" {
 
 // Bo's status and rest at 10:00 on 4 March, after an open line on the 2nd and this wrap on the 3rd.
 fn after_open_line(location: Str, wrap: Str) -> Text {
-  _ = run_week([ann, "Bo,7:00,,{location}", cy])
+  set_week([ann, "Bo,7:00,,{location}", cy])
   set_sheet(3, [ann, "Bo,7:00,{wrap},Stage 4", cy])
   set_sheet(4, [ann, "Bo,10:00,19:00,Stage 4", cy])
   _ = run()
@@ -286,11 +275,11 @@ fn rows_of_ann_and_cy() -> List<List<Text>> {
 
 test "a note names a person's bad line rather than their open one" {
   set_week()
-  _ = run_at_base()
+  _ = run(base_only)
   plain = rows_of_ann_and_cy()
 
   set_week(with_open_and_bad_lines)
-  _ = run_at_base()
+  _ = run(base_only)
   note = "a later wrap may be on line 4 of 2027-03-02.csv"
   expect rows_of("Bo", 2)[1..] + rows_of("Bo", 3) + rows_of("Bo", 4)
     == ["UNCHECKED,,720,no wrap yet; {note}", "UNCHECKED,,2160,{note}", "UNCHECKED,,720,{note}"]
@@ -299,7 +288,7 @@ test "a note names a person's bad line rather than their open one" {
 
 test "a note names a bad line that could be anybody's rather than the person's own" {
   set_week(with_open_and_bad_lines + ["CAMERA,,,"])
-  _ = run_at_base()
+  _ = run(base_only)
   calls = [2, 3, 4].flat_map(day => report(day)).filter(row => row[1] != "BAD LINE")
   expect calls.size == 9
   expect calls.all(row => row[10].ends_with("a later wrap may be on line 6 of 2027-03-02.csv"))
@@ -307,7 +296,7 @@ test "a note names a bad line that could be anybody's rather than the person's o
 
 // README.md gives the next two as limits.
 test "two stray quotes in an ignored column swallow the lines between them" {
-  _ = run_week([])
+  set_week()
   lines = "{ann},\"\nBo,7:00,23:00,Stage 4,\"\n"
   Fs.write_file("sheets/2027-03-02.csv", "person,call,wrap,location,notes\n{lines}")
   expect run().bad_lines == []
@@ -318,13 +307,6 @@ test "a call that's due 0 is passed during another shift, though a correction co
   set_sheet(2, ["Bo,3:00,26:00,Stage 4", "Bo,7:00,9:00,Stage 4"])
   (wrap, verdicts) = each(("TBD", "BAD LINE UNCHECKED ok"), ("33:00", "FORCED first call REPEAT"))
   set_sheet(1, ["Bo,31:00,{wrap},Stage 4"])
-  _ = forcedcalls.write_reports(
-    grants.readable("sheets"),
-    grants.writable("reports"),
-    TravelTable([("Stage 4", 0)]),
-    los_angeles(),
-    (_, when) => if when.day == 1 { 600 } else { 0 },
-  )
-
+  _ = run_with((_, when) => if when.day == 1 { 600 } else { 0 }, base_only)
   expect (report(1) + report(2)).map(row => row[1]).join(" ") == verdicts
 }

@@ -4,7 +4,10 @@ import forcedcalls { Verdict }
 import sim
 import system { FakeDisk }
 import /src/samples { dashes, quotes }
-import ./week { ann, bo, cy, report, required_turnaround, rows_of, run_with, set_sheet, statuses }
+import ./office {
+  ann, base_only, bo, calls_of, report, required_turnaround, rows_of, run, run_with, set_sheet,
+  set_week, statuses,
+}
 
 with Fs, Disk, FileInfo, FileControl = FakeDisk.new()
 
@@ -22,11 +25,14 @@ fn run_respelled_week(spelling: Str) {
   }
 
   set_sheet(2, [ann, bo, line_of(spelling, "23:00", "Stage 4")])
-  _ = run_with([("Stage 4", 0)], person => if person == usual_name or person == spelling {
-    600
-  } else {
-    required_turnaround(person)
-  })
+  _ = run_with(
+    (person, _) => if person == usual_name or person == spelling {
+      600
+    } else {
+      required_turnaround(person)
+    },
+    base_only,
+  )
 }
 
 test "a style of quote or dash doesn't make two people of one, and each row keeps its spelling" {
@@ -43,9 +49,8 @@ test "a mark that's missing, or a space beside it, makes another name" {
 }
 
 test "a location is found whatever its style of quote" {
-  for day in 1..=5 { set_sheet(day, [ann, bo, cy]) }
-  set_sheet(2, [ann, bo, "Cy,7:00,23:00,Halle «A»"])
-  expect run_with([("Stage 4", 0), (`Halle "A"`, 30)], required_turnaround).bad_lines == []
+  set_week([ann, bo, "Cy,7:00,23:00,Halle «A»"])
+  expect run([("Stage 4", 0), (`Halle "A"`, 30)]).bad_lines == []
   expect rows_of("Cy", 3) == ["FORCED,150,450,"]
   expect report(3)[2][7] == "Halle «A»"
 }
@@ -80,7 +85,6 @@ test "however the quotes and dashes in a name and a location are swapped, the ve
     set_sheet(day, [line_of(spell(person, any_style), wrap, spell(location, any_style))])
   }
 
-  found = run_with([(spell(location, any_style), 30)], _ => 600)
-  expect found.days.flat_map(day => day.turnarounds.map(call => call.verdict()))
-    == [Verdict.first_call, :rested, :forced(150)]
+  found = run_with((_, _) => 600, [(spell(location, any_style), 30)])
+  expect calls_of(found).map(call => call.verdict()) == [Verdict.first_call, :rested, :forced(150)]
 }

@@ -3,15 +3,16 @@
 import file_details
 import io
 import system { FakeDisk }
-import ./week {
-  ann, bo, files_in, report, rows_of, run, run_at_base, run_week, set_sheet, statuses, summary,
+import ./office {
+  add_sheet, ann, base_only, bo, calls_of, files_in, late_cy, report, rows_of, run, run_week,
+  set_sheet, set_week, statuses, summary,
 }
 
 with Fs, Disk, FileInfo, FileControl = FakeDisk.new()
 
 // Returns the reports of a week whose only forced call is Cy's on the 3rd.
 fn run_plain_week() -> List<(Text, List<u8>)> {
-  _ = run_week([ann, bo, "Cy,7:00,23:00,Stage 4"])
+  _ = run_week([ann, bo, late_cy])
   expect report(1).map(row => row[1]) == ["first call", "first call", "first call"]
   expect statuses() == ["ok ok ok", "ok ok FORCED", "ok ok ok", "ok ok ok"]
   plain = files_in("reports")
@@ -46,7 +47,7 @@ test "nor do a PDF and a workbook beside each sheet, or a workbook's lock" {
 }
 
 test "a sheet is told from its PDF in capitals too" {
-  _ = run_plain_week()
+  set_week()
   io.rename("sheets/2027-03-02.csv", "sheets/2027-03-02.CSV")
   add_file("2027-03-02.PDF")
   expect unreadable_names() == []
@@ -54,7 +55,7 @@ test "a sheet is told from its PDF in capitals too" {
 }
 
 test "a subfolder, or a CSV file with no date, still puts every call in doubt" {
-  _ = run_plain_week()
+  set_week()
   add_file("Thumbs.db")
   name = each("crew list.csv", "old")
   if name == "old" { io.make_folders("sheets/old") } else { add_file(name) }
@@ -67,7 +68,7 @@ test "a subfolder, or a CSV file with no date, still puts every call in doubt" {
 }
 
 test "a subfolder, or a link that leads out, is told so and isn't blamed for its name" {
-  _ = run_plain_week()
+  set_week()
   for name in ["old", "2027-03-02 photos"] { io.make_folders("sheets/{name}") }
   Fs.write_file("elsewhere.pdf", "")
   file_details.make_symlink("../elsewhere.pdf", "sheets/2027-03-02.pdf")
@@ -90,7 +91,7 @@ const without_second_day: List<Text> = [
 ]
 
 test "a workbook beside an unreadable sheet is passed over too" {
-  _ = run_plain_week()
+  set_week()
   Fs.write_file("sheets/2027-03-02.csv", "person,call,location\nAnn,7:00,Stage 4\n")
   add_file("2027-03-02.xlsx")
   expect unreadable_names() == ["2027-03-02.csv"]
@@ -98,7 +99,7 @@ test "a workbook beside an unreadable sheet is passed over too" {
 }
 
 test "a day whose sheet was never exported isn't taken for a day off" {
-  _ = run_plain_week()
+  set_week()
   name = each("2027-03-02.xlsx", "2027-03-02.pdf", "2027-03-02.csv.txt")
   io.rename("sheets/2027-03-02.csv", "sheets/{name}")
   expect unreadable_names() == [name]
@@ -106,10 +107,10 @@ test "a day whose sheet was never exported isn't taken for a day off" {
 }
 
 test "a second unit's sheet that was never exported is named, and puts its days in doubt" {
-  _ = run_plain_week()
+  set_week()
   set_sheet(2, [ann, bo])
   name = each("2027-03-02 second unit.xlsx", "2027-03-02 second unit.csv.txt", "2027-03-02.B.xlsx")
-  Fs.write_file("sheets/{name}", "person,call,wrap,location\nCy,7:00,23:00,Stage 4\n")
+  add_sheet(name, [late_cy])
 
   reason = "no .csv file has its name, so export it or move it"
   expect run().unreadable.map(found => (found.name, found.reason)) == [(name, reason)]
@@ -120,7 +121,7 @@ test "a second unit's sheet that was never exported is named, and puts its days 
 
 test "a sheet's copies change no report, but a map that's named for its day does" {
   plain = run_plain_week()
-  Fs.write_file("sheets/2027-03-02 second unit.csv", "person,call,wrap,location\n")
+  add_sheet("2027-03-02 second unit.csv", [])
   for name in [
     "2027-03-02.PDF",
     "2027-03-02.csv.bak",
@@ -148,7 +149,7 @@ test "a sheet's copies change no report, but a map that's named for its day does
 }
 
 test "whatever the disk does, a run fails or names the subfolder" {
-  _ = run_plain_week()
+  set_week()
   add_file("old/2027-02-28.csv")
   names = simulate(() => some(unreadable_names()) catch _ { none }) else return
   expect names.has("old")
@@ -175,7 +176,7 @@ test "sheets that are moved out count as days off, and the summary says so" {
 test "a folder with no sheets gets only a summary, with just its header" {
   io.make_folders("sheets")
   if each(false, true) { add_file("Thumbs.db") }
-  found = run_at_base()
+  found = run(base_only)
   expect found.days == [] and found.unreadable == [] and found.bad_lines == []
   expect io.list_names("reports") == ["summary.csv"]
   expect io.read_text("reports/summary.csv")
@@ -185,14 +186,14 @@ test "a folder with no sheets gets only a summary, with just its header" {
 test "reports that are saved among the sheets change none, but are unreadable sheets next time" {
   plain = run_plain_week()
   sheets = files_in("sheets")
-  _ = run_at_base(reports: "sheets")
+  _ = run(base_only, reports: "sheets")
   expect files_in("sheets") == sheets + plain
 
-  found = run_at_base(reports: "sheets")
+  found = run(base_only, reports: "sheets")
   reason = "its name doesn't begin with a date such as 2027-03-01"
   expect found.unreadable.map(sheet => (sheet.name, sheet.reason))
     == plain.map(file => (file.0, Text(reason)))
-  verdicts = found.days.flat_map(day => day.turnarounds.map(call => call.verdict()))
+  verdicts = calls_of(found).map(call => call.verdict())
   expect verdicts.size == 15 and verdicts.count(verdict => verdict is :unchecked) == 14
   expect found.days[2].turnarounds.map(call => (call.shift.person, call.verdict()))[2]
     == ("Cy", :forced(120))
