@@ -1,10 +1,6 @@
-import csv
-import file_details
-import sim
 import system { FakeDisk }
-import tasks
 import ./src/samples { los_angeles }
-import ./test/office { calls_of, saved_table, torn_line }
+import ./test/office { calls_of, report_lines, saved_lines, saved_table, torn_line }
 
 with Fs, Disk, FileInfo, FileControl = FakeDisk.new()
 
@@ -43,15 +39,6 @@ fn run_with_one_rule(known: Str, due: Minutes) -> Ledger {
   )
 }
 
-fn saved_lines(name: Str) -> List<Text> {
-  text = io.read_text("reports/{name}")
-  expect text.starts_with("\u{feff}")
-  text.lines().map(line => copy line)
-}
-
-// The lines of a day's report, without its header.
-fn rows(day: Str) -> List<Text> { saved_lines("turnaround-{day}.csv")[1..] }
-
 test "a day's report shows each person's rest, and how short a forced call was" {
   add_sheet("2027-03-01.csv", ["Ann,7:00,21:00,Ranch", "Bo,7:00,19:00,Stage"])
   add_sheet("2027-03-02.csv", ["Bo,7:30,19:00,Ranch", "ANN,7:00,19:00,Stage", "Cy,8:00,9:00,Stage"])
@@ -64,7 +51,7 @@ test "a day's report shows each person's rest, and how short a forced call was" 
     "Bo,ok,,750,720,2027-03-02 07:30,2027-03-01 19:00,Stage,0,2027-03-02.csv,",
     "Cy,UNCHECKED,,,,2027-03-02 08:00,,,,2027-03-02.csv,no required turnaround is known for this person",
   ]
-  expect rows("2027-03-01")[0] == "Ann,first call,,,600,2027-03-01 07:00,,,,2027-03-01.csv,"
+  expect report_lines(1)[0] == "Ann,first call,,,600,2027-03-01 07:00,,,,2027-03-01.csv,"
 }
 
 // Ann's rest and verdict at her last call, given her two lines.
@@ -95,8 +82,8 @@ test "a call after midnight is in its sheet's report, whether or not the next da
 
   expect run().days.map(day => day.turnarounds.map(call => call.shift.person))
     == [["Ann"], ["Bo", "Ann"]]
-  expect rows("2027-03-01") == ["Ann,first call,,,600,2027-03-02 00:30,,,,2027-03-01.csv,"]
-  expect rows("2027-03-02") == [
+  expect report_lines(1) == ["Ann,first call,,,600,2027-03-02 00:30,,,,2027-03-01.csv,"]
+  expect report_lines(2) == [
     "Bo,first call,,,720,2027-03-02 03:15,,,,2027-03-02.csv,",
     "Ann,ok,,2520,600,2027-03-03 23:00,2027-03-02 05:00,Stage,0,2027-03-02.csv,",
   ]
@@ -162,10 +149,9 @@ test "a sheet that fails to parse is named in its day's report, and beside the c
   add_sheet("2027-03-03.csv", ["Ann,7:00,19:00,Stage"])
 
   expect run().unreadable.map(found => found.name) == ["2027-03-02.csv"]
-  expect rows("2027-03-01").size == 1
-  expect rows("2027-03-02")
-    == [`,UNREADABLE,,,,,,,,2027-03-02.csv,"a quote isn't closed, on line 2"`]
-  expect rows("2027-03-03") == [
+  expect report_lines(1).size == 1
+  expect report_lines(2) == [`,UNREADABLE,,,,,,,,2027-03-02.csv,"a quote isn't closed, on line 2"`]
+  expect report_lines(3) == [
     "Ann,UNCHECKED,,2160,600,2027-03-03 07:00,2027-03-01 19:00,Stage,0,2027-03-03.csv,"
       + "a later wrap may be on 2027-03-02.csv (unreadable)",
   ]
@@ -176,14 +162,14 @@ test "a call is in doubt if a shift on an unreadable sheet could outlast the nex
   add_sheet("2027-03-02.csv", ["Ann,8:00,9:00,Stage"])
   add_sheet("2027-03-03.csv", ["Ann,5:00,19:00,Stage"])
   _ = run()
-  expect rows("2027-03-03") == [
+  expect report_lines(3) == [
     "Ann,UNCHECKED,,1200,600,2027-03-03 05:00,2027-03-02 09:00,Stage,0,2027-03-03.csv,"
       + "a later wrap may be on 2027-03-01.csv (unreadable)",
   ]
 
   add_sheet("2027-03-01.csv", ["Ann,20:00,19:00,Desert", "Cy,7:00,19:00,Stage"])
   _ = run()
-  expect rows("2027-03-03")[0].starts_with("Ann,FORCED,150,450,")
+  expect report_lines(3)[0].starts_with("Ann,FORCED,150,450,")
 }
 
 test "a call is in doubt if clocks that skip midnight could put the next day's call before it" {
@@ -191,22 +177,22 @@ test "a call is in doubt if clocks that skip midnight could put the next day's c
   add_sheet("2027-03-13.csv", ["Ann,23:30,23:45,Stage"])
   add_sheet("2027-03-14.csv", [each("Ann,0:15,TBD,Stage", torn_line)])
   _ = run(havana)
-  expect rows("2027-03-13")[0].starts_with("Ann,UNCHECKED,")
+  expect report_lines(13)[0].starts_with("Ann,UNCHECKED,")
 
   add_sheet("2027-03-14.csv", ["Ann,0:15,9:00,Stage"])
   _ = run(havana)
-  expect rows("2027-03-13")[0].starts_with("Ann,UNCHECKED,")
+  expect report_lines(13)[0].starts_with("Ann,UNCHECKED,")
 
   add_sheet("2027-03-13.csv", ["Ann,23:30,23:45,Stage", "Ann,24:15,9:00,Stage"])
   add_sheet("2027-03-14.csv", [])
   _ = run(havana)
-  expect rows("2027-03-13")[1].starts_with("Ann,FORCED,600,0,600,2027-03-13 23:30,")
+  expect report_lines(13)[1].starts_with("Ann,FORCED,600,0,600,2027-03-13 23:30,")
 }
 
 test "a sheet with no date is named in every day's report" {
   for name in ["2027-03-01.csv", "2027-03-02.csv", "tuesday.csv"] { add_sheet(name, []) }
   _ = run()
-  expect rows(each("2027-03-01", "2027-03-02"))
+  expect report_lines(each(1, 2))
     == [",UNREADABLE,,,,,,,,tuesday.csv,its name doesn't begin with a date such as 2027-03-01"]
 }
 
@@ -224,7 +210,7 @@ test "a sheet that's hidden, or that a sync has left in the cloud, isn't taken f
 test "a copy of a sheet doesn't force anyone's call" {
   for name in ["2027-03-01.csv", "2027-03-01 (1).csv"] { add_sheet(name, ["Ann,7:00,19:00,Stage"]) }
   _ = run()
-  expect rows("2027-03-01") == [
+  expect report_lines(1) == [
     "Ann,first call,,,600,2027-03-01 07:00,,,,2027-03-01 (1).csv,",
     "Ann,REPEAT,,,600,2027-03-01 07:00,,,,2027-03-01.csv,another line has the same person and call time",
   ]
@@ -271,7 +257,7 @@ test "a shift counts toward the next call however the name was typed" {
 test "a name can't run as a formula" {
   add_sheet("2027-03-01.csv", ["=1+1,7:00,19:00,Stage"])
   _ = run()
-  expect rows("2027-03-01")[0].trim_prefix("\"").starts_with("'=1+1")
+  expect report_lines(1)[0].trim_prefix("\"").starts_with("'=1+1")
 }
 
 test "the summary counts each day's calls, and names the unreadable sheets and the bad lines" {
@@ -304,12 +290,12 @@ test "a second run replaces the reports, and points out one whose sheet has gone
   add_sheet("2027-03-01.csv", ["Ann,7:00,23:00,Stage"])
   add_sheet("2027-03-02.csv", ["Ann,7:00,19:00,Stage"])
   _ = run()
-  expect rows("2027-03-02")[0].starts_with("Ann,FORCED,120,")
+  expect report_lines(2)[0].starts_with("Ann,FORCED,120,")
 
   io.rename("sheets/2027-03-01.csv", "sheets/2027-02-28.csv")
   Fs.write_file("reports/notes.txt", "mine")
   _ = run()
-  expect rows("2027-03-02")[0].starts_with("Ann,ok,,1920,")
+  expect report_lines(2)[0].starts_with("Ann,ok,,1920,")
   expect saved_lines("summary.csv")[1..] == [
     "turnaround-2027-02-28.csv,written,1,0,0,0,",
     "turnaround-2027-03-02.csv,written,1,0,0,0,",
@@ -334,174 +320,7 @@ test "the lookup is asked about the name as the sheet spells it, and the sheet's
   )
 
   expect found.days.map(day => day.turnarounds.map(call => call.required)) == [[540, 600], [660]]
-  expect rows("2027-03-02")[0].starts_with("ANN MCRAE,FORCED,120,540,660,")
+  expect report_lines(2)[0].starts_with("ANN MCRAE,FORCED,120,540,660,")
 }
 
 type NotOnASheet {}
-type RulesAreDown {}
-
-test "if the lookup fails, nothing is written" {
-  add_sheet("2027-03-01.csv", ["Ann,7:00,19:00,Stage"])
-  add_sheet("2027-03-02.csv", ["Ann,7:00,19:00,Stage"])
-  expect write_reports(
-    grants.readable("sheets"),
-    grants.writable("reports"),
-    travel_table(),
-    los_angeles(),
-    (_, when) => if when.day == 2 { fail RulesAreDown {} } else { 600 },
-  ) fails RulesAreDown {}
-  expect not Fs.is_folder("reports")
-}
-
-fn add_forced_call() {
-  add_sheet("2027-03-01.csv", ["Ann,7:00,23:00,Stage"])
-  add_sheet("2027-03-02.csv", ["Ann,7:00,19:00,Stage"])
-}
-
-const forced_row =
-  "Ann,FORCED,120,480,600,2027-03-02 07:00,2027-03-01 23:00,Stage,0,2027-03-02.csv,"
-
-test "whatever the disk does, a run fails, reports the forced call or names what it couldn't read" {
-  add_forced_call()
-  found = simulate(() => some(run()) catch _ { none }) else return
-  if found.unreadable.is_empty() { expect rows("2027-03-02") == [forced_row] }
-  for bad in found.unreadable {
-    expect saved_lines("summary.csv").any(line => line.starts_with("{bad.name},UNREADABLE,"))
-    expect not rows("2027-03-02")
-      .any(row => row.starts_with("Ann,ok") or row.starts_with("Ann,first"))
-  }
-}
-
-test "runs at the same time leave whole reports" {
-  add_forced_call()
-  _ = simulate(only: [], () => tasks.map_index(3, _ => run().days.size))
-  expect rows("2027-03-02") == [forced_row]
-  expect saved_lines("summary.csv").size == 3
-}
-
-test "a link in the report folder can't lead a report out of it" {
-  add_forced_call()
-  Fs.write_file("payroll.csv", "untouched")
-  io.make_folders("reports")
-  file_details.make_symlink("../payroll.csv", "reports/turnaround-2027-03-02.csv")
-  expect run() fails io.Error { reason: :denied, .. }
-  expect io.read_text("payroll.csv") == "untouched"
-}
-
-// Runs three days with no forced call, and then corrects a wrap so that the second day has one.
-fn run_and_correct_a_wrap() {
-  for day in 1..=3 { add_sheet("2027-03-0{day}.csv", ["Bo,7:00,19:00,Stage"]) }
-  _ = run_with_one_rule("Bo", 600)
-  add_sheet("2027-03-01.csv", ["Bo,7:00,23:00,Stage"])
-}
-
-fn put_folder_in_place_of(name: Str) {
-  io.remove("reports/{name}")
-  io.make_folders("reports/{name}")
-}
-
-// The names and contents of those files in the report folder whose names begin with `prefix`.
-fn saved_files(prefix: Str = "") -> List<(Text, List<u8>)> {
-  Fs.files
-    .filter_map((path, bytes) => {
-      name = try path.strip_prefix("reports/")
-      if name.starts_with(prefix) { some((Text(name), copy bytes)) } else { none }
-    })
-    .sorted()
-}
-
-const unfinished_summary = "\u{feff}file,status,calls,forced,unchecked,repeats,note\r\n"
-  + "summary.csv,UNFINISHED,,,,,the last run didn't finish\r\n"
-
-test "a run that can't save a day's report leaves a summary that says it didn't finish" {
-  run_and_correct_a_wrap()
-  put_folder_in_place_of("turnaround-2027-03-03.csv")
-  expect run_with_one_rule("Bo", 600) fails io.Error { .. }
-  expect Fs.files.get("reports/summary.csv")?.utf8_lossy() == unfinished_summary
-
-  io.remove_tree("reports/turnaround-2027-03-03.csv")
-  _ = run_with_one_rule("Bo", 600)
-  expect saved_lines("summary.csv")[1..] == [
-    "turnaround-2027-03-01.csv,written,1,0,0,0,",
-    "turnaround-2027-03-02.csv,written,1,1,0,0,",
-    "turnaround-2027-03-03.csv,written,1,0,0,0,",
-  ]
-}
-
-test "a run that can't save the summary changes no report" {
-  run_and_correct_a_wrap()
-  put_folder_in_place_of("summary.csv")
-  before = saved_files()
-  expect before.size == 3
-  expect run_with_one_rule("Bo", 600) fails io.Error { .. }
-  expect saved_files() == before
-}
-
-test "a run whose lookup fails leaves the last run's reports and summary" {
-  run_and_correct_a_wrap()
-  before = saved_files()
-  expect before.size == 4
-  expect write_reports(
-    grants.readable("sheets"),
-    grants.writable("reports"),
-    travel_table(),
-    los_angeles(),
-    (_, when) => if when.day == 3 { fail RulesAreDown {} } else { 600 },
-  ) fails RulesAreDown {}
-  expect saved_files() == before
-}
-
-// The rows of the summary and the days' reports, less the reason that a sheet couldn't be read.
-// A stopped save may leave a temporary file too.
-fn saved_reports() -> List<Text> {
-  (saved_files("summary") + saved_files("turnaround")).flat_map(((name, bytes)) => {
-    csv.rows(bytes.utf8_lossy(), ',').map(row => {
-      "{name}: {if row.has("UNREADABLE") { row[..row.size - 1] } else { row[..] }}"
-    })
-  })
-}
-
-fn says_unfinished() -> Bool {
-  Fs.files.get("reports/summary.csv")?.utf8_lossy() == unfinished_summary
-}
-
-// Expects the folder to be marked, as it was `before`, or as a whole run leaves it.
-fn expect_one_run_or_unfinished(before: [Text]) {
-  left = saved_reports()
-  if says_unfinished() or left == before { return }
-
-  // A run can finish without a sheet that the disk failed to read.
-  for row in saved_table("summary.csv") {
-    if row[1] == "UNREADABLE" { add_sheet(row[0], [torn_line]) }
-  }
-
-  _ = run_with_one_rule("Bo", 600)
-  expect left == saved_reports()
-}
-
-test "whatever the disk does, the reports are one run's or the summary says UNFINISHED" {
-  run_and_correct_a_wrap()
-  before = saved_reports()
-  simulate(() => {
-    _ = run_with_one_rule("Bo", 600) catch _ {}
-  })
-
-  expect_one_run_or_unfinished(before)
-}
-
-test "wherever a run is cut off, the reports are one run's or the summary says UNFINISHED" {
-  run_and_correct_a_wrap()
-  before = saved_reports()
-
-  // The second run makes no more changes than the first, which also had to make the folders.
-  Disk.power_loss_after = each(0..=Disk.changes_tried)
-  _ = run_with_one_rule("Bo", 600) catch _ {}
-
-  // A kill would leave the disk as it is now, and a power cut may lose what wasn't synced.
-  (was_marked, at_kill) = (says_unfinished(), saved_reports())
-  Disk.restart(each(0..4))
-  expect_one_run_or_unfinished(before)
-
-  _ = run_with_one_rule("Bo", 600)
-  expect was_marked or at_kill == before or at_kill == saved_reports()
-}

@@ -38,7 +38,7 @@ pub fn add_sheet(name: Str, lines: [Text]) {
 }
 
 // Writes the sheet for a day in March 2027.
-pub fn set_sheet(day: Int, lines: [Text]) { add_sheet("2027-03-0{day}.csv", lines) }
+pub fn set_sheet(day: Int, lines: [Text]) { add_sheet("2027-03-{day.zero_pad(2)}.csv", lines) }
 
 // Writes 1 to 5 March, on which everyone works from 7:00 to 19:00, except on the 2nd.
 pub fn set_week(second_day: [Text] = [ann, bo, late_cy]) {
@@ -83,12 +83,26 @@ pub fn files_in(folder: Str) -> List<(Text, List<u8>)> {
     .sorted()
 }
 
+// A saved report's lines, as they're written.
+pub fn saved_lines(name: Str) -> List<Text> {
+  text = io.read_text("reports/{name}")
+  expect text.starts_with("\u{feff}")
+  text.lines().map(line => copy line)
+}
+
+// The lines of a day's report, without its header.
+pub fn report_lines(day: Int) -> List<Text> {
+  saved_lines("turnaround-2027-03-{day.zero_pad(2)}.csv")[1..]
+}
+
 // A saved report's rows, without its header.
 pub fn saved_table(name: Str) -> List<List<Text>> {
   csv.rows(io.read_text("reports/{name}"), ',')[1..]
 }
 
-pub fn report(day: Int) -> List<List<Text>> { saved_table("turnaround-2027-03-0{day}.csv") }
+pub fn report(day: Int) -> List<List<Text>> {
+  saved_table("turnaround-2027-03-{day.zero_pad(2)}.csv")
+}
 
 pub fn summary() -> List<Text> { saved_table("summary.csv").map(row => row.join(",")) }
 
