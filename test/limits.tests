@@ -1,9 +1,10 @@
-// What comes of the mistakes that the office has to avoid, since a run can't tell them.
+// The limits that README.md warns of: mistakes that a run can't tell, and what comes of them.
 
 import io
 import system { FakeDisk }
 import ./office {
-  add_sheet, ann, base_only, bo, report, rows_of, run, saved_table, set_sheet, set_week, summary,
+  add_sheet, ann, base_only, bo, report, rows_of, run, run_with, saved_table, set_sheet, set_week,
+  summary,
 }
 
 with Fs, Disk, FileInfo, FileControl = FakeDisk.new()
@@ -50,4 +51,20 @@ test "a revised sheet beside its original makes a moved call count twice" {
     "Bo,FORCED,600,0,2027-03-04 revised.csv",
   ]
   expect summary()[3] == "turnaround-2027-03-04.csv,written,5,1,0,1,"
+}
+
+test "two stray quotes in an ignored column swallow the lines between them" {
+  set_week()
+  lines = "{ann},\"\nBo,7:00,23:00,Stage 4,\"\n"
+  Fs.write_file("sheets/2027-03-02.csv", "person,call,wrap,location,notes\n{lines}")
+  expect run().bad_lines == []
+  expect rows_of("Bo", 3) == ["ok,,2160,"]
+}
+
+test "a call that's due 0 is passed during another shift, though a correction could repeat it" {
+  set_sheet(2, ["Bo,3:00,26:00,Stage 4", "Bo,7:00,9:00,Stage 4"])
+  (wrap, verdicts) = each(("TBD", "BAD LINE UNCHECKED ok"), ("33:00", "FORCED first call REPEAT"))
+  set_sheet(1, ["Bo,31:00,{wrap},Stage 4"])
+  _ = run_with((_, when) => if when.day == 1 { 600 } else { 0 }, base_only)
+  expect (report(1) + report(2)).map(row => row[1]).join(" ") == verdicts
 }

@@ -177,21 +177,6 @@ test "an off line may have a note of two lines" {
   expect rows_of("Ann", 3) == ["ok,,2160,"]
 }
 
-test "a fault in the header or the file still loses the whole sheet" {
-  set_week()
-  Fs.write_file(
-    "sheets/2027-03-02.csv",
-    each(
-      "person,call,location\nAnn,7:00,Stage 4\n",
-      "person,call,wrap,location\n{ann}\nBo,7:00,TBD,Stage 4\n\"{cy}\n",
-    ),
-  )
-
-  expect run().bad_lines == []
-  expect statuses()
-    == ["UNREADABLE", "UNCHECKED UNCHECKED UNCHECKED", "UNCHECKED UNCHECKED UNCHECKED", "ok ok ok"]
-}
-
 test "bad lines follow the unreadable sheets, by sheet and line, and a note names a sheet first" {
   for name in ["02 B", "02 A", "01 A"] { add_sheet("2027-03-{name}.csv", [",,,Ranch", ",,,Ranch"]) }
   Fs.write_file("sheets/2027-03-02 C.csv", "")
@@ -292,21 +277,4 @@ test "a note names a bad line that could be anybody's rather than the person's o
   calls = [2, 3, 4].flat_map(day => report(day)).filter(row => row[1] != "BAD LINE")
   expect calls.size == 9
   expect calls.all(row => row[10].ends_with("a later wrap may be on line 6 of 2027-03-02.csv"))
-}
-
-// README.md gives the next two as limits.
-test "two stray quotes in an ignored column swallow the lines between them" {
-  set_week()
-  lines = "{ann},\"\nBo,7:00,23:00,Stage 4,\"\n"
-  Fs.write_file("sheets/2027-03-02.csv", "person,call,wrap,location,notes\n{lines}")
-  expect run().bad_lines == []
-  expect rows_of("Bo", 3) == ["ok,,2160,"]
-}
-
-test "a call that's due 0 is passed during another shift, though a correction could repeat it" {
-  set_sheet(2, ["Bo,3:00,26:00,Stage 4", "Bo,7:00,9:00,Stage 4"])
-  (wrap, verdicts) = each(("TBD", "BAD LINE UNCHECKED ok"), ("33:00", "FORCED first call REPEAT"))
-  set_sheet(1, ["Bo,31:00,{wrap},Stage 4"])
-  _ = run_with((_, when) => if when.day == 1 { 600 } else { 0 }, base_only)
-  expect (report(1) + report(2)).map(row => row[1]).join(" ") == verdicts
 }

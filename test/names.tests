@@ -1,15 +1,64 @@
-// How the style of a quote or a dash is treated, in names and locations.
+// How the spellings of a name or a location are matched, and what the lookup is asked.
 
-import forcedcalls { Verdict }
+import forcedcalls { Minutes, Verdict }
 import sim
 import system { FakeDisk }
 import /src/samples { dashes, quotes }
 import ./office {
-  ann, base_only, bo, calls_of, report, required_turnaround, rows_of, run, run_with, set_sheet,
-  set_week, statuses,
+  add_sheet, ann, base_only, bo, calls_of, report, report_lines, required_turnaround, rows_of, run,
+  run_with, set_sheet, set_week, statuses,
 }
 
 with Fs, Disk, FileInfo, FileControl = FakeDisk.new()
+
+test "a name that the lookup doesn't know puts nobody else in doubt" {
+  set_sheet(1, [bo])
+  set_sheet(2, ["Beau,7:00,23:00,Stage 4"])
+  set_sheet(3, [bo])
+  expect calls_of(run()).map(call => (call.verdict(), call.rest()))
+    == [(:first_call, none), (:unchecked, none), (:rested, 2160)]
+}
+
+test "a call that's listed twice is judged by the spelling that the lookup knows" {
+  set_sheet(1, ["Bo,7:00,23:00,Stage 4"])
+  add_sheet("2027-03-02 A.csv", ["BO,7:00,19:00,Stage 4"])
+  add_sheet("2027-03-02 B.csv", [bo])
+  expect calls_of(run()).map(call => call.verdict()) == [:first_call, :repeat, :forced(120)]
+}
+
+test "a shift counts toward the next call however the name was typed" {
+  (usual, other) = each(
+    ("Ann Lee", "Ann Lee\u{200b}"),
+    ("Ann Lee", "\u{202a}Ann Lee\u{202c}"),
+    ("Pat O'Brien", "Pat O’Brien"),
+    ("Jean-Luc Roy", "Jean\u{2011}Luc Roy"),
+    ("Ali Yılmaz", "ALI YILMAZ"),
+    ("Deniz Ak", "DENİZ AK"),
+  )
+
+  set_sheet(1, ["{usual},7:00,15:00,Stage 4"])
+  set_sheet(2, ["{other},7:00,23:00,Stage 4"])
+  set_sheet(3, ["{usual},7:00,15:00,Stage 4"])
+  found = run_with((person, _) => if person == usual { 600 } else { none })
+  expect calls_of(found).last()?.verdict() == :forced(120)
+}
+
+type NotOnASheet {}
+
+test "the lookup is asked about the name as the sheet spells it, and the sheet's date" {
+  set_sheet(1, ["Ann  McRae,24:30,5:00,Stage 4", "JOSÉ,18:00,6:00,Stage 4"])
+  set_sheet(2, ["ANN MCRAE,14:00,19:00,Stage 4"])
+  rules: List<((Text, Int), Minutes)> = [
+    (("JOSÉ", 1), 540),
+    (("Ann McRae", 1), 600),
+    (("ANN MCRAE", 2), 660),
+  ]
+  found =
+    run_with((person, when) => Map.of_pairs(rules).get((person, when.day)) else fail NotOnASheet {})
+
+  expect found.days.map(day => day.turnarounds.map(call => call.required)) == [[540, 600], [660]]
+  expect report_lines(2)[0].starts_with("ANN MCRAE,FORCED,120,540,660,")
+}
 
 // Cy's line, with its cells quoted as a spreadsheet would.
 fn line_of(person: Str, wrap: Str, location: Str) -> Text {
