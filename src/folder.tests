@@ -211,7 +211,7 @@ test "a subfolder that can't be looked at isn't taken for a file" {
     == [("old", "it can't be told from a folder or a link")]
 }
 
-test "a subfolder that can't be listed is still called one" {
+test "a subfolder that can't be listed is refused as a folder" {
   io.make_folders("sheets/2027-03-01")
   file_details.chmod("sheets/2027-03-01", 0)
   expect io.list_names("sheets/2027-03-01") fails io.Error { reason: :denied, .. }

@@ -32,7 +32,7 @@ test "no style of quote or dash makes a name someone else's" {
   }
 }
 
-test "nothing else is taken for a quote or a dash" {
+test "only the listed marks are taken for a quote or a dash" {
   (marks, plain) = each((quotes, "A'B"), (dashes, "A-B"))
   wanted = key(plain)
   for found in characters_where(character => key("A{character}B") == wanted) {

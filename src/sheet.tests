@@ -190,7 +190,7 @@ test "a line break in an off line's name or location makes a bad line that could
   expect parsed("person,call,wrap,location\n{line}").bad_lines.map(bad => bad.person) == [none]
 }
 
-test "so does one in any line's name, whatever else is on the line or missing from it" {
+test "a line break in a name makes a bad line that could be anybody's, whatever else is on it" {
   cut = each("\n", "\r", "\r\n")
   name = each("{cut}Ann", "Ann{cut}Lee", "Ann{cut}", cut)
   rest = each(",7:00,19:00,Stage", ",7:00,,Stage", ",7:00,TBD,Moon", ",OFF,,", ",,,", ",7:00", "")

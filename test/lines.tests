@@ -74,7 +74,7 @@ test "a bad line is its person's however it's spelled, if the lookup knows that 
     == if known_on == 2 { "ok UNCHECKED ok" } else { "UNCHECKED UNCHECKED UNCHECKED" }
 }
 
-test "a line break in a column that's ignored also makes a bad line anybody's" {
+test "a bad line could be anybody's if it has a line break in a column that's ignored" {
   set_week()
   text = "person,call,wrap,location,notes\nBo,7:00,TBD,Ranch,\"late\n{cy},\"\n"
   Fs.write_file("sheets/2027-03-02.csv", text)
@@ -239,7 +239,7 @@ test "an open line is judged beside the same person's other line, and counts eve
   expect rows_of("Bo", 3) == ["UNCHECKED,,1140,a later wrap may be on line 5 of 2027-03-02.csv"]
 }
 
-test "a call after an open line isn't a first call, and an unknown name's doubts nobody else" {
+test "a call after an open line isn't a first call, and nobody else's call is put in doubt" {
   set_sheet(1, ["Bo,7:00,,Stage 4", "Zed,7:00,,Stage 4"])
   set_sheet(9, [ann, bo])
   _ = run()

@@ -33,7 +33,7 @@ test "the files that Windows and people leave in the folder change no report" {
   expect files_in("reports") == plain
 }
 
-test "nor do a PDF and a workbook beside each sheet, or a workbook's lock" {
+test "a PDF and a workbook beside each sheet, and a workbook's lock, change no report" {
   plain = run_plain_week()
   for day in 1..=5 {
     add_file("2027-03-0{day}.pdf")
@@ -46,7 +46,7 @@ test "nor do a PDF and a workbook beside each sheet, or a workbook's lock" {
   expect summary().size == 5 and summary().all(row => row.contains(",written,"))
 }
 
-test "a sheet is told from its PDF in capitals too" {
+test "a sheet is read and its PDF is passed over when their endings are in capitals" {
   set_week()
   io.rename("sheets/2027-03-02.csv", "sheets/2027-03-02.CSV")
   add_file("2027-03-02.PDF")
@@ -54,7 +54,7 @@ test "a sheet is told from its PDF in capitals too" {
   expect rows_of("Cy", 3) == ["FORCED,120,480,"]
 }
 
-test "a subfolder, or a CSV file with no date, still puts every call in doubt" {
+test "a subfolder, or a CSV file with no date, puts every call in doubt" {
   set_week()
   add_file("Thumbs.db")
   name = each("crew list.csv", "old")
@@ -67,7 +67,7 @@ test "a subfolder, or a CSV file with no date, still puts every call in doubt" {
   expect rows_of("Cy", 3) == ["FORCED,120,480,a later wrap may be on {name} (unreadable)"]
 }
 
-test "a subfolder, or a link that leads out, is told so and isn't blamed for its name" {
+test "a subfolder, or a link that leads out, is refused for what it is and not for its name" {
   set_week()
   for name in ["old", "2027-03-02 photos"] { io.make_folders("sheets/{name}") }
   Fs.write_file("elsewhere.pdf", "")
@@ -90,7 +90,7 @@ const without_second_day: List<Text> = [
   "ok ok ok",
 ]
 
-test "a workbook beside an unreadable sheet is passed over too" {
+test "a workbook is passed over even if its sheet is unreadable" {
   set_week()
   Fs.write_file("sheets/2027-03-02.csv", "person,call,location\nAnn,7:00,Stage 4\n")
   add_file("2027-03-02.xlsx")
