@@ -2,33 +2,38 @@
 
 part of sheet
 
-// True if each line below the header that isn't skipped gives the sheet either one shift
-// that says the same, or one bad line.
+// True if each row below the header that isn't skipped gives the sheet either one shift that says
+// the same, or one bad line.
 pub spec fn has_lines_of(found: Sheet, text: Str, production: Production) -> Bool {
   opaque
-  any lines: List<Line> {
-    are_lines_of(lines, text, found.date, production)
-      and found.shifts == lines.filter_map(line => line.shift())
-      and found.bad_lines == lines.filter_map(line => line.bad_line())
+  any entries: List<Entry> {
+    are_entries_of(entries, text, found.date, production)
+      and found.shifts == entries.filter_map(entry => entry.shift())
+      and found.bad_lines == entries.filter_map(entry => entry.bad_line())
   }
 }
 
-spec fn Line.shift(self) -> Shift? {
+spec fn Entry.shift(self) -> Shift? {
   if self is :call(shift) { shift } else { none }
 }
 
-spec fn Line.bad_line(self) -> BadLine? {
+spec fn Entry.bad_line(self) -> BadLine? {
   if self is :bad(bad) { bad } else { none }
 }
 
-spec fn are_lines_of(found: [Line], text: Str, date: time.Date, production: Production) -> Bool {
+spec fn are_entries_of(
+  entries: [Entry],
+  text: Str,
+  date: time.Date,
+  production: Production,
+) -> Bool {
   opaque
   table = csv.table_of(csv.without_bom(text, true), ',')
   header = table.first() else return false
   headings = header.map(heading => key_of(heading))
   are_read_from(
-    found,
-    table[1..].filter(line => not is_skipped(line, headings)),
+    entries,
+    table[1..].filter(row => not is_skipped(row, headings)),
     headings,
     date,
     production,
@@ -36,75 +41,76 @@ spec fn are_lines_of(found: [Line], text: Str, date: time.Date, production: Prod
 }
 
 spec fn are_read_from(
-  found: [Line],
-  lines: [List<List<u8>>],
+  entries: [Entry],
+  rows: [List<List<u8>>],
   headings: [List<u8>],
   date: time.Date,
   production: Production,
 ) -> Bool {
-  found.size == lines.size
-    and every i, line in found { is_line_from(line, lines[i], headings, date, production) }
+  entries.size == rows.size
+    and every i, entry in entries { is_entry_from(entry, rows[i], headings, date, production) }
 }
 
-spec fn is_line_from(
-  found: Line,
-  line: [List<u8>],
+spec fn is_entry_from(
+  entry: Entry,
+  row: [List<u8>],
   headings: [List<u8>],
   date: time.Date,
   production: Production,
 ) -> Bool {
-  match found {
-    :call(shift) => is_read_from(shift, line, headings, date, production)
-    :bad(bad) => bad.person == only_person_on(line, headings)
+  match entry {
+    :call(shift) => not is_broken(row, headings, "person")
+      and is_read_from(shift, row, headings, date, production)
+    :bad(bad) => bad.person == only_person_on(row, headings)
   }
 }
 
-spec fn only_person_on(line: [List<u8>], headings: [List<u8>]) -> Text? {
+spec fn only_person_on(row: [List<u8>], headings: [List<u8>]) -> Text? {
   opaque
-  is_intact = line.size == headings.size
-    and every cell in line { not cell.has('\n') and not cell.has('\r') }
-  person = text_in(line, headings, "person")
+  is_intact = row.size == headings.size
+    and every cell in row { not cell.has('\n') and not cell.has('\r') }
+  person = text_in(row, headings, "person")
   if is_intact and person != "" { person } else { none }
 }
 
-spec fn is_on(line: Line, name: Str, date: time.Date, production: Production) -> Bool {
-  match line {
+spec fn is_on(entry: Entry, name: Str, date: time.Date, production: Production) -> Bool {
+  match entry {
     :call(shift) =>
       shift.sheet == name and shift.sheet_date == date and could_be_on(shift, date, production)
     :bad(bad) => bad.sheet == name and bad.sheet_date == date
   }
 }
 
-spec fn is_filled(line: [List<u8>]) -> Bool {
-  any cell in line {
+spec fn is_filled(row: [List<u8>]) -> Bool {
+  any cell in row {
     any code in utf8_chars(cell) { not is_blank_char(code) }
   }
 }
 
-spec fn is_off_line(line: [List<u8>], headings: [List<u8>]) -> Bool {
+spec fn is_off_row(row: [List<u8>], headings: [List<u8>]) -> Bool {
   opaque
-  line.size == headings.size
-    and text_in(line, headings, "person") is some(person)
+  row.size == headings.size
+    and text_in(row, headings, "person") is some(person)
     and person != ""
-    and text_in(line, headings, "call") is some(call)
+    and text_in(row, headings, "call") is some(call)
     and (call.lower_ascii() == "off" or call.lower_ascii() == "n/c" or call.lower_ascii() == "hold")
-    and text_in(line, headings, "wrap") == ""
+    and text_in(row, headings, "wrap") == ""
 }
 
-// Blank and off lines are skipped, but not with a line break in the name or an off line's location.
-spec fn is_skipped(line: [List<u8>], headings: [List<u8>]) -> Bool {
+// Blank and off rows are skipped, but not with a line break in the name or an off row's location.
+spec fn is_skipped(row: [List<u8>], headings: [List<u8>]) -> Bool {
   opaque
-  not is_broken(line, headings, "person")
-    and if is_off_line(line, headings) {
-      not is_broken(line, headings, "location")
+  not is_broken(row, headings, "person")
+    and if is_off_row(row, headings) {
+      not is_broken(row, headings, "location")
     } else {
-      not is_filled(line)
+      not is_filled(row)
     }
 }
 
-spec fn is_broken(line: [List<u8>], headings: [List<u8>], column: Str) -> Bool {
+spec fn is_broken(row: [List<u8>], headings: [List<u8>], column: Str) -> Bool {
   headings.find_where(heading => heading == column) is some(at)
-    and line.get(at) is some(cell)
+    and row.get(at) is some(cell)
     and (cell.has('\n') or cell.has('\r'))
 }
 
@@ -119,26 +125,25 @@ spec fn key_of(heading: [u8]) -> List<u8> {
 // `headings` are the keys of the names in the header.
 spec fn is_read_from(
   shift: Shift,
-  line: [List<u8>],
+  row: [List<u8>],
   headings: [List<u8>],
   date: time.Date,
   production: Production,
 ) -> Bool {
   opaque
-  not is_broken(line, headings, "person")
-    and text_in(line, headings, "person") == shift.person
+  text_in(row, headings, "person") == shift.person
     and names.key(shift.person) returns _
     and shift.person_key == names.key(shift.person)
-    and text_in(line, headings, "location") == shift.location
+    and text_in(row, headings, "location") == shift.location
     and production.travel.minutes_from(shift.location) == shift.travel
-    and time_in(line, headings, "call") is some(call)
+    and time_in(row, headings, "call") is some(call)
     and is_on_one_night(call)
     and clock_time.locate(:call, date, call, production.clocks) == shift.call
     and match shift.wrap {
-      none => text_in(line, headings, "wrap") == ""
-      some(wrapped) => time_in(line, headings, "wrap") is some(written)
-        and is_on_one_clock(call, line, headings, "call", "wrap")
-        and is_on_one_clock(written, line, headings, "wrap", "call")
+      none => text_in(row, headings, "wrap") == ""
+      some(wrapped) => time_in(row, headings, "wrap") is some(written)
+        and is_on_one_clock(call, row, headings, "call", "wrap")
+        and is_on_one_clock(written, row, headings, "wrap", "call")
         and clock_time.wrap_after(call, written) is some(wrap)
         and clock_time.locate(:wrap, date, wrap, production.clocks) == wrapped
     }
@@ -150,23 +155,23 @@ spec fn is_on_one_night(call: Int) -> Bool { call + 24 * 60 > 26 * 60 + 59 }
 // Beside a time with AM or PM, one without it has to be a time that no 12-hour clock shows.
 spec fn is_on_one_clock(
   minute: Int,
-  line: [List<u8>],
+  row: [List<u8>],
   headings: [List<u8>],
   column: Str,
   other: Str,
 ) -> Bool {
-  says_am_or_pm(line, headings, column)
-    or not says_am_or_pm(line, headings, other)
+  says_am_or_pm(row, headings, column)
+    or not says_am_or_pm(row, headings, other)
     or minute / 60 == 0
     or minute / 60 > 12
 }
 
-spec fn says_am_or_pm(line: [List<u8>], headings: [List<u8>], column: Str) -> Bool {
-  text_in(line, headings, column) is some(text) and clock_time.has_am_or_pm(text)
+spec fn says_am_or_pm(row: [List<u8>], headings: [List<u8>], column: Str) -> Bool {
+  text_in(row, headings, column) is some(text) and clock_time.has_am_or_pm(text)
 }
 
-spec fn text_in(line: [List<u8>], headings: [List<u8>], column: Str) -> Text? {
-  cell = try line.get(try headings.find_where(heading => heading == column))
+spec fn text_in(row: [List<u8>], headings: [List<u8>], column: Str) -> Text? {
+  cell = try row.get(try headings.find_where(heading => heading == column))
   if cell.size <= Size.max_items() and is_utf8(cell) and names.tidy(cell) returns _ {
     names.tidy(cell)
   } else {
@@ -174,6 +179,6 @@ spec fn text_in(line: [List<u8>], headings: [List<u8>], column: Str) -> Text? {
   }
 }
 
-spec fn time_in(line: [List<u8>], headings: [List<u8>], column: Str) -> SheetMinute? {
-  clock_time.parse(try text_in(line, headings, column))
+spec fn time_in(row: [List<u8>], headings: [List<u8>], column: Str) -> SheetMinute? {
+  clock_time.parse(try text_in(row, headings, column))
 }
