@@ -1,45 +1,8 @@
 // Finds what came before each call, in a list of shifts that's in order of call time.
 
+part history_spec
+
 import ./shift { Minutes, Shift }
-
-// True if `found` has a return, and `other` has none that's later.
-spec fn is_no_later(other: Int?, found: Int?) -> Bool {
-  found is some(last) and if other is some(back) { back <= last }
-}
-
-// True if `found` is the one among the first `end` shifts from which this person got back last.
-spec fn is_last_back(
-  shifts: [Shift],
-  back_times: [Int?],
-  end: Int,
-  person_key: Str,
-  found: Int,
-) -> Bool {
-  0 <= found < end <= shifts.size == back_times.size
-    and shifts[found].person_key == person_key
-    and every j in 0..end {
-      if shifts[j].person_key == person_key { is_no_later(back_times[j], back_times[found]) }
-    }
-}
-
-// True if `other` is a shift of the same person's that began before `shift`.
-pub spec fn is_earlier(other: Shift, shift: Shift) -> Bool {
-  other.person_key == shift.person_key and other.call.utc_minute < shift.call.utc_minute
-}
-
-// True if `previous` is the earlier shift with the person's latest return, or none has a return.
-spec fn is_previous(shifts: [Shift], back_times: [Int?], shift: Shift, previous: Size?) -> Bool {
-  shifts.size == back_times.size and match previous {
-    some(found) => found < shifts.size
-      and is_earlier(shifts[found], shift)
-      and every j, other in shifts {
-        if is_earlier(other, shift) { is_no_later(back_times[j], back_times[found]) }
-      }
-    none => every j, other in shifts {
-      if is_earlier(other, shift) { back_times[j] is none }
-    }
-  }
-}
 
 // For each shift, returns the position of the person's earlier shift that they got back from last.
 // Shifts can overlap, so that needn't be the one that began last. `back_times` has the minute at
@@ -75,22 +38,8 @@ pub fn previous_shifts(shifts: [Shift], back_times: [Int?]) -> List<Size?> {
   previous
 }
 
-pub spec fn is_same_call(a: Shift, b: Shift) -> Bool {
-  a.person_key == b.person_key and a.call.utc_minute == b.call.utc_minute
-}
-
 // Any turnaround that's known outranks one that isn't.
 pub fn strictness(required: Minutes?) -> Int { required else -1 }
-
-// True if, of the first `end` lines, `found` is the first of the strictest that list its call.
-spec fn is_strictest(shifts: [Shift], required: [Minutes?], end: Int, found: Int) -> Bool {
-  0 <= found < end <= shifts.size == required.size and every j in 0..end {
-    if is_same_call(shifts[j], shifts[found]) {
-      strictness(required[j]) < strictness(required[found])
-        or (required[j] == required[found] and found <= j)
-    }
-  }
-}
 
 // Several lines can list one call, as when someone is on two units' sheets or a sheet has been
 // copied. For each line, returns the position of the one that its call is judged by. That's the one
