@@ -2,6 +2,8 @@
 
 pub module
 
+part src/forcedcalls_spec
+
 import grants
 import io
 import time
@@ -148,12 +150,4 @@ pub fn write_reports<E>(
 
   reports.save(report.summary_name, report.summary_text(found, reports.readable.list_names(".")))
   found
-}
-
-spec fn has_saved_days(found: Ledger) -> Bool {
-  every day in found.days {
-    any grants.Writable.save(_, name, saved) returned _ {
-      name == report.day_name(day.date) and report.is_day_report(saved, day, found.unreadable)
-    }
-  }
 }

@@ -1,5 +1,7 @@
 // Reads the times on a call sheet, and works out which instants they stand for.
 
+part clock_time_spec
+
 import time
 import zone
 import ./shift { ShiftTime }
@@ -68,8 +70,6 @@ pub fn wrap_after(call: SheetMinute, written: SheetMinute) -> SheetMinute? {
 }
 
 pub type Event = call | wrap
-
-spec fn minute_of(moment: Moment) -> Int { moment.micros().floor_div(60_000_000) }
 
 // A time that the clocks skip or repeat has two readings. The doubt goes to the crew, so a call
 // gets the earlier one and a wrap the later. Returns none past the end of the year 9999.

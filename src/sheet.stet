@@ -57,17 +57,6 @@ pub fn date_in_name(name: Str) -> time.Date? {
   time.Date.parse(name.first_bytes(10))
 }
 
-// True if the shift's times and travel are ones that a sheet for this date can have.
-pub spec fn could_be_on(shift: Shift, date: time.Date, production: Production) -> Bool {
-  (any minute: SheetMinute {
-    clock_time.locate(:call, date, minute, production.clocks) == shift.call
-  })
-    and (shift.wrap is none or any minute: SheetMinute {
-      clock_time.locate(:wrap, date, minute, production.clocks) == shift.wrap
-    })
-    and shift.travel <= production.travel.longest()
-}
-
 // Fails only if the header is wrong or the text isn't CSV. Otherwise each row stands alone.
 pub fn parse(name: Str, date: time.Date, text: Str, production: Production) -> Sheet
     fails BadSheet {

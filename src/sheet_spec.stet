@@ -2,6 +2,17 @@
 
 part of sheet
 
+// True if the shift's times and travel are ones that a sheet for this date can have.
+pub spec fn could_be_on(shift: Shift, date: time.Date, production: Production) -> Bool {
+  (any minute: SheetMinute {
+    clock_time.locate(:call, date, minute, production.clocks) == shift.call
+  })
+    and (shift.wrap is none or any minute: SheetMinute {
+      clock_time.locate(:wrap, date, minute, production.clocks) == shift.wrap
+    })
+    and shift.travel <= production.travel.longest()
+}
+
 // True if each row below the header that isn't skipped gives the sheet either one shift that says
 // the same, or one bad line.
 pub spec fn has_lines_of(found: Sheet, text: Str, production: Production) -> Bool {
