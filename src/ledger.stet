@@ -1,5 +1,7 @@
 // Sorts the measured calls into days.
 
+part ledger_spec
+
 import time
 import ./folder { Contents }
 import ./sheet { BadLine, Production, Sheet, UnreadableSheet }
@@ -12,50 +14,6 @@ pub data Day { date: time.Date, turnarounds: List<Turnaround> = [], bad_lines: L
 // `days` is in order, and has each date for which there's a sheet, even an unreadable one.
 // `bad_lines` is in order of sheet name and then line.
 pub data Ledger { days: List<Day>, unreadable: List<UnreadableSheet>, bad_lines: List<BadLine> }
-
-// True if there's one day for each date that has a sheet, and no other, in order.
-spec fn has_each_date_once(days: [Day], contents: Contents) -> Bool {
-  (every j in 0..days.size {
-    every i in 0..j { days[i].date < days[j].date }
-  })
-    and every date: time.Date {
-      (any day in days { day.date == date })
-        == ((any found in contents.sheets { found.date == date })
-          or any found in contents.unreadable { found.date == date })
-    }
-}
-
-// True if the day has each shift of its date's sheets exactly once, and no other.
-spec fn has_its_shifts(day: Day, sheets: [Sheet]) -> Bool {
-  is_permutation(
-    day.turnarounds.map(measured => measured.shift),
-    sheets.filter(found => found.date == day.date).flat_map(found => found.shifts),
-  )
-}
-
-// True if the lists differ only in that some of `kept` have lost their person.
-spec fn are_same_lines(kept: [BadLine], found: [BadLine]) -> Bool {
-  opaque
-  kept.size == found.size
-    and every i, bad in found { kept[i] == bad or kept[i] == BadLine { ..bad, person: none } }
-}
-
-// True if the ledger has all that was in the folder, and each call is measured against all of it.
-pub spec fn is_ledger_of(ledger: Ledger, contents: Contents, production: Production) -> Bool {
-  shifts = contents.sheets.flat_map(found => found.shifts)
-  ledger.unreadable == contents.unreadable
-    and are_same_lines(ledger.bad_lines, contents.sheets.flat_map(found => found.bad_lines))
-    and has_each_date_once(ledger.days, contents)
-    and every day in ledger.days {
-      day.bad_lines == ledger.bad_lines.filter(bad => bad.sheet_date == day.date)
-        and has_its_shifts(day, contents.sheets)
-        and every measured in day.turnarounds {
-          turnaround.is_well_measured(
-            measured, shifts, contents.unreadable, ledger.bad_lines, production,
-          )
-        }
-    }
-}
 
 pub fn build<E>(
   contents: Contents,
@@ -101,22 +59,47 @@ pub fn build<E>(
   }
 
   shifts = contents.sheets.flat_map(found => found.shifts)
-  bad_lines = contents.sheets.flat_map(found => found.bad_lines).map(bad => {
-    // A name that the lookup doesn't know may be anyone's, misspelled or in the wrong column.
-    is_known =
-      bad.person is some(person) and required_turnaround(person, bad.sheet_date) is not none
-    if is_known { bad } else { BadLine { ..bad, person: none } }
-  })
-
-  prove are_same_lines(bad_lines, contents.sheets.flat_map(found => found.bad_lines))
+  bad_lines = contents.sheets
+    .flat_map(found => found.bad_lines)
+    .map(bad => without_unknown_name(bad, required_turnaround))
   turnarounds =
     turnaround.measure(shifts, contents.unreadable, bad_lines, production, required_turnaround)
+  spec all = turnarounds
+  days = sort_into_days(turnarounds, bad_lines, contents)
+
+  prove are_same_lines(bad_lines, contents.sheets.flat_map(found => found.bad_lines))
+  proof days_keep_their_calls(days, all, bad_lines, contents, production)
+  Ledger { days, unreadable: contents.unreadable, bad_lines }
+}
+
+// A bad line whose name the lookup doesn't know could be anybody's, since the name may be
+// misspelled or in the wrong column.
+fn without_unknown_name<E>(
+  bad: BadLine,
+  required_turnaround: readonly fn(Str, time.Date) -> Minutes? fails E,
+) -> BadLine fails E {
+  is_known = bad.person is some(person) and required_turnaround(person, bad.sheet_date) is not none
+  if is_known { bad } else { BadLine { ..bad, person: none } }
+}
+
+// Returns a day for each date that has a sheet, in order, with that date's calls and bad lines.
+fn sort_into_days(
+  take turnarounds: List<Turnaround>,
+  bad_lines: [BadLine],
+  contents: Contents,
+) -> List<Day> {
+  spec all = old turnarounds
+  claim has_each_date_once(result, contents)
+  claim every day in result {
+    day.bad_lines == bad_lines.filter(bad => bad.sheet_date == day.date)
+      and day.turnarounds == all.filter(measured => measured.shift.sheet_date == day.date)
+  }
+
   dates =
     contents.sheets.map(found => found.date) + contents.unreadable.filter_map(found => found.date)
 
   bad_by_date = bad_lines.group_by(bad => bad.sheet_date)
   var days = Map.of(dates, date => (date, Day { date, bad_lines: bad_by_date.get(date) else [] }))
-  spec all = turnarounds
   for at, measured in take turnarounds {
     invariant every date: time.Date { days.has(date) == dates.has(date) }
     invariant every date, day in days {
@@ -129,60 +112,5 @@ pub fn build<E>(
     day.turnarounds.push(measured)
   }
 
-  prove every _, day in days { has_its_shifts(day, contents.sheets) } by {
-    day_has_its_shifts(day, all, contents.sheets)
-  }
-
-  in_order = days.values().sorted_by(day => day.date)
-  prove every day in in_order {
-    day.turnarounds == all.filter(call => call.shift.sheet_date == day.date)
-  }
-
-  prove every day in in_order {
-    every call in day.turnarounds { all.has(call) }
-  }
-
-  prove has_each_date_once(in_order, contents)
-  prove every day in in_order {
-    day.bad_lines == bad_lines.filter(bad => bad.sheet_date == day.date)
-  }
-
-  prove every day in in_order { has_its_shifts(day, contents.sheets) }
-  prove every day in in_order {
-    every call in day.turnarounds {
-      turnaround.is_well_measured(call, shifts, contents.unreadable, bad_lines, production)
-    }
-  }
-
-  Ledger { days: in_order, unreadable: contents.unreadable, bad_lines }
-}
-
-proof fn day_has_its_shifts(day: Day, all: [Turnaround], sheets: [Sheet]) {
-  require is_permutation(
-    all.map(measured => measured.shift),
-    sheets.flat_map(found => found.shifts),
-  )
-  require day.turnarounds == all.filter(measured => measured.shift.sheet_date == day.date)
-  claim has_its_shifts(day, sheets)
-
-  shifts_by_date(sheets, day.date)
-  turnarounds_by_date(all, day.date)
-}
-
-// Picking a date's shifts from all the sheets is the same as picking that date's sheets.
-proof fn shifts_by_date(sheets: [Sheet], date: time.Date) {
-  claim sheets.flat_map(found => found.shifts).filter(shift => shift.sheet_date == date)
-    == sheets.filter(found => found.date == date).flat_map(found => found.shifts)
-
-  if sheets.last() is some(last) {
-    shifts_by_date(sheets[..sheets.size - 1], date)
-    if last.date == date { filter_all(last.shifts, shift => shift.sheet_date == date) }
-  }
-}
-
-proof fn turnarounds_by_date(all: [Turnaround], date: time.Date) {
-  claim all.map(measured => measured.shift).filter(shift => shift.sheet_date == date)
-    == all.filter(measured => measured.shift.sheet_date == date).map(measured => measured.shift)
-
-  if all.size > 0 { turnarounds_by_date(all[..all.size - 1], date) }
+  days.values().sorted_by(day => day.date)
 }
