@@ -8,6 +8,16 @@ pub spec fn could_be_about(bad: BadLine, person_key: Str) -> Bool {
   names.key(person) returns _ and names.key(person) == person_key
 }
 
+// True if no call on a sheet for this date is before the first minute, and no wrap after the
+// second.
+spec fn are_extremes_of(found: (Int, Int), date: time.Date, production: Production) -> Bool {
+  is_last_wrap(found.1, date, production) and every minute: SheetMinute {
+    if clock_time.locate(:call, date, minute, production.clocks) is some(call) {
+      found.0 <= call.utc_minute
+    }
+  }
+}
+
 spec fn is_reach_of(reach: Reach, date: time.Date, production: Production) -> Bool {
   opaque
   reach.date == date and every shift: Shift {
@@ -51,18 +61,21 @@ pub spec fn is_gap_for(
     }
 }
 
+spec fn are_anybodys(gaps: [Gap], unreadable: [UnreadableSheet], bad_lines: [BadLine]) -> Bool {
+  every gap in gaps {
+    every key: Text { is_gap_for(gap.cause, key, unreadable, bad_lines) }
+  }
+}
+
 spec fn are_all_for_cause(
   anybodys: [Gap],
   by_person_key: Map<Text, List<Gap>>,
   unreadable: [UnreadableSheet],
   bad_lines: [BadLine],
 ) -> Bool {
-  (every gap in anybodys {
-    every key: Text { is_gap_for(gap.cause, key, unreadable, bad_lines) }
-  })
-    and every key, own in by_person_key {
-      every gap in own { is_gap_for(gap.cause, key, unreadable, bad_lines) }
-    }
+  are_anybodys(anybodys, unreadable, bad_lines) and every key, own in by_person_key {
+    every gap in own { is_gap_for(gap.cause, key, unreadable, bad_lines) }
+  }
 }
 
 // True if there's a gap for each unreadable sheet and each bad line, and none for anything else.
@@ -73,9 +86,12 @@ pub spec fn Gaps.are_left_by(
   production: Production,
 ) -> Bool {
   opaque
-  (every missing in unreadable { covers(@anybodys, missing.date, production) })
-    and (every bad in bad_lines { has_gap_for(@anybodys, @by_person_key, bad, production) })
-    and are_all_for_cause(@anybodys, @by_person_key, unreadable, bad_lines)
+  (every missing in unreadable { covers(@unreadable_sheets, missing.date, production) })
+    and are_anybodys(@unreadable_sheets, unreadable, bad_lines)
+    and (every bad in bad_lines {
+      has_gap_for(@anybodys_lines, @lines_by_person_key, bad, production)
+    })
+    and are_all_for_cause(@anybodys_lines, @lines_by_person_key, unreadable, bad_lines)
 }
 
 spec fn is_last_wrap(last: Int, date: time.Date, production: Production) -> Bool {

@@ -4,10 +4,13 @@ part history_spec
 
 import ./shift { Minutes, Shift }
 
-// For each shift, returns the position of the person's earlier shift that they got back from last.
-// Shifts can overlap, so that needn't be the one that began last. `back_times` has the minute at
-// which each shift is back at base, or none to leave it out.
-pub fn previous_shifts(shifts: [Shift], back_times: [Int?]) -> List<Size?> {
+// For each shift, returns the position of the person's earlier shift that has the latest of
+// `back_times`. Shifts can overlap, so that needn't be the one that began last.
+//
+// `back_times` has a minute at which each shift is back at base, or none to leave the shift out.
+// They may be the known returns, to find the shift that a rest follows, or the latest that open
+// lines allow, to find the one that leaves the most doubt.
+pub fn latest_before(shifts: [Shift], back_times: [Int?]) -> List<Size?> {
   proved require back_times.size == shifts.size
   proved require every j in 0..shifts.size {
     every i in 0..j { shifts[i].call.utc_minute <= shifts[j].call.utc_minute }

@@ -165,11 +165,12 @@ pub fn measure<E>(
     }
   }
 
-  gaps = doubt.gaps_left_by(unreadable, bad_lines, production)
   var in_order = copy shifts
   in_order.sort_by_int(shift => shift.call.utc_minute)
-  previous_shifts = history.previous_shifts(in_order, in_order.map(shift => shift.back_at()))
-  open_lines = doubt.open_lines_before(in_order, production)
+  previous_shifts = history.latest_before(in_order, in_order.map(shift => shift.back_at()))
+  var reaches = doubt.Reaches(production)
+  gaps = doubt.gaps_left_by(unreadable, bad_lines, edit reaches)
+  open_lines = doubt.open_lines_before(in_order, edit reaches)
   due = in_order.map(shift => required_turnaround(shift.person, shift.sheet_date))
   judged_lines = history.judged_lines(in_order, due)
 
@@ -226,10 +227,6 @@ fn judged_call(
   gaps: Gaps,
   open_line: OpenLine?,
 ) -> Turnaround {
-  cause = cause_of_doubt(shift, previous, gaps, open_line)
+  cause = doubt.cause_of_doubt(shift, previous, gaps, open_line)
   Turnaround { shift, previous, required, missing_sheet: cause?.sheet, missing_line: cause?.line }
-}
-
-fn cause_of_doubt(shift: Shift, previous: Shift?, gaps: Gaps, open_line: OpenLine?) -> Cause? {
-  gaps.cause_of_doubt(previous, shift) else open_line?.cause_of_doubt(previous)
 }

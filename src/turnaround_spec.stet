@@ -129,9 +129,9 @@ proof fn doubt_is_sound(
   require gaps.are_left_by(unreadable, bad_lines, production)
   require doubt.is_open_line_before(open_line, measured.shift, shifts, production)
   require measured.missing_sheet
-    == cause_of_doubt(measured.shift, measured.previous, gaps, open_line)?.sheet
+    == doubt.cause_of_doubt(measured.shift, measured.previous, gaps, open_line)?.sheet
   require measured.missing_line
-    == cause_of_doubt(measured.shift, measured.previous, gaps, open_line)?.line
+    == doubt.cause_of_doubt(measured.shift, measured.previous, gaps, open_line)?.line
   claim is_doubted_only_for_cause(measured, shifts, unreadable, bad_lines)
   claim if measured.missing_sheet is none {
     is_certain(measured, shifts, unreadable, bad_lines, production)

@@ -37,6 +37,14 @@ test "a bad line puts only its own person in doubt" {
   ]
 }
 
+test "a bad line doubts a call on its own sheet that follows a shift on the next day's" {
+  set_sheet(1, ["Bo,31:00,33:00,Stage 4", "Bo,31:00,TBD,Stage 4"])
+  set_sheet(2, ["Bo,3:00,26:00,Stage 4"])
+  (due, judged) = each((600, "FORCED,600,0"), (0, "UNCHECKED,,0"))
+  _ = run_with((_, _) => due)
+  expect rows_of("Bo", 1)[1..] == ["{judged},a later wrap may be on line 3 of 2027-03-01.csv"]
+}
+
 test "one run names every bad line, and judges the good lines beside them" {
   found = run_week(["Ann,7:00,19:00,Moon", "Bo,1:30,19:00,Stage 4", late_cy])
   [first, second] = found.bad_lines else panic("there are two bad lines")
