@@ -66,12 +66,7 @@ pub fn parse(name: Str, date: time.Date, text: Str, production: Production) -> S
     every shift in result.shifts { could_be_on(shift, date, production) }
   }
 
-  entries = {
-    // `csv.named_reader` would refuse a sheet on which two columns that we ignore share a heading.
-    var reader = csv.reader(text, ',')
-    headings = read_header(edit reader)
-    read_rows(edit reader, headings, name, date, production)
-  } catch csv.ParseError(error) {
+  entries = read_entries(name, date, text, production) catch csv.ParseError(error) {
     fail BadSheet { reason: "{error}" }
   }
 
@@ -88,6 +83,21 @@ pub fn parse(name: Str, date: time.Date, text: Str, production: Production) -> S
   }
 
   Sheet { name, date, shifts, bad_lines }
+}
+
+fn read_entries(name: Str, date: time.Date, text: Str, production: Production) -> List<Entry> {
+  claim if succeeds { are_entries_of(result, text, date, production) }
+  claim if succeeds {
+    every entry in result { is_on(entry, name, date, production) }
+  }
+
+  // `csv.named_reader` would refuse a sheet on which two columns that we ignore share a heading.
+  var reader = csv.reader(text, ',')
+  headings = read_header(edit reader)
+  spec table = csv.table_of(csv.without_bom(text, true), ',')
+  prove table.size >= 1 and csv.table_of(reader.remaining(), ',') == table[1..]
+  prove headings == table[0].map(heading => key_of(heading))
+  read_rows(edit reader, headings, name, date, production)
 }
 
 // Returns the keys of the header's names, if it has each of our columns just once.
