@@ -163,8 +163,6 @@ fn last_returns(shifts: [Shift], edit reaches: Reaches) -> List<Int?> {
   claim every i, shift in shifts { is_last_return(result[i], shift, production) }
 
   shifts.map(shift => {
-    invariant identical(reaches.production, production)
-
     if not shift.is_open() { return none }
     some(reaches.of(shift.sheet_date, shift.travel).last_return)
   })

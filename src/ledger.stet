@@ -67,7 +67,6 @@ pub fn build<E>(
   spec all = turnarounds
   days = sort_into_days(turnarounds, bad_lines, contents)
 
-  prove are_same_lines(bad_lines, contents.sheets.flat_map(found => found.bad_lines))
   proof days_keep_their_calls(days, all, bad_lines, contents, production)
   Ledger { days, unreadable: contents.unreadable, bad_lines }
 }

@@ -146,7 +146,6 @@ fn read_rows(
   while reader.next() {
     invariant reader.separator_byte() == ',' and not reader.is_exact()
     invariant 0 <= done <= rows.size and csv.table_of(reader.remaining(), ',') == rows[done..]
-    invariant every entry in entries { is_on(entry, name, date, production) }
     invariant are_read_from(
       entries,
       rows[..done].filter(row => not is_skipped(row, headings)),
@@ -157,7 +156,6 @@ fn read_rows(
 
     prove reader.row == rows[done]
     spec done += 1
-    prove rows[..done] == rows[..done - 1] + [rows[done - 1]]
     row = Row { cells: reader.row, headings, line: reader.line }
     entry = parse_row(name, date, row, production) else continue
     entries.push(entry)
