@@ -32,6 +32,6 @@ pub fn shift_of(person: Str, call: Int, wrap: Int, travel: Minutes = 0) -> Shift
   }
 }
 
-// The marks that README.md counts as one quote, and as one dash.
+// The marks that NOTES.md counts as one quote, and as one dash.
 pub const quotes = "'\"‘’‚‛“”„\u{201f}«»‹›′\u{2033}＇\u{ff02}´ʼʻ`"
 pub const dashes = "-\u{2010}\u{2011}‒–—―−﹘﹣－"

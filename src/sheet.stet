@@ -287,8 +287,7 @@ fn wrap_minute(row: Row, call: TimeCell) -> SheetMinute? {
 }
 
 fn location_and_travel(row: Row, production: Production, is_open: Bool) -> (Text, Minutes) {
-  // A blank wrap is no fault, but the reason mentions it so that both cells can be filled in at
-  // once.
+  // A blank wrap is no fault in itself, but the reason for a bad location mentions it.
   opening = if is_open { "the wrap is blank, and " } else { "" }
   location = cell_text(row, "location")
   if location.is_empty() { fail BadRow { reason: "{opening}the location is blank" } }

@@ -1,4 +1,5 @@
-// The limits that README.md warns of: mistakes that a run can't tell, and what comes of them.
+// The limits that README.md and NOTES.md give: mistakes that a run can't tell, and what comes of
+// them.
 
 import io
 import system { FakeDisk }
